@@ -1,0 +1,80 @@
+// What the facility knows: its sessions, shared time, faults, publications and rates.
+import json { Json }
+import time { Date }
+import ./periods { Period, is_whole_minute }
+
+// Names are compared exactly as they're spelled.
+pub type Name = Text where not it.is_blank(), "can't be blank"
+
+pub type Money = Decimal(2)
+pub type Amount = Money where it >= 0
+
+pub type BookedTime = Moment where is_whole_minute(it), "must be a whole minute"
+
+pub data Records {
+  rate_tables: List<RateTable> = [],
+  sessions: List<Session> = [],
+  shared_time: List<SharedTime> = [],
+  faults: List<Fault> = [],
+  publications: List<Publication> = [],
+}
+
+pub Records is Json
+
+// The full cost of an hour on a beamline, from a moment until the beamline's next table.
+pub data RateTable {
+  beamline: Name,
+  from: Moment,
+  beam: Amount,
+  setup: Amount,
+  calibration: Amount,
+}
+
+pub data Session {
+  id: Name,
+  team: Name,
+  beamline: Name,
+  start: BookedTime,
+  end: BookedTime,
+  datasets: List<Dataset>,
+} where start < end, "must end after it starts"
+
+pub data Dataset {
+  id: Name,
+  deadline: Date,  // The last day on which a publication is in time.
+  is_required: Bool = true,
+  kept_private_on: Date? = none,  // The day on which the team said that it won't publish.
+}
+
+pub type Work = beam | setup | calibration
+pub type SharedWork = Work where it != :beam, "must be setup or calibration"
+
+// A setup or a calibration, and the sessions that it served.
+pub data SharedTime {
+  id: Name,
+  work: SharedWork,
+  beamline: Name,
+  start: BookedTime,
+  end: BookedTime,
+  sessions: SessionIds,
+} where start < end, "must end after it starts"
+
+pub type SessionIds = List<Name> where it.size > 0, "must name a session"
+
+pub type Cause = facility | team
+
+pub data Fault {
+  cause: Cause,
+  beamline: Name? = none,  // A fault with no beamline stopped all of them.
+  start: Moment,
+  end: Moment,
+} where start < end, "must end after it starts"
+
+pub data Publication { id: Name, published_on: Date, datasets: List<Name> }
+
+pub fn Session.period(self) -> Period { Period.covering(@start, @end) }
+pub fn SharedTime.period(self) -> Period { Period.covering(@start, @end) }
+pub fn Fault.period(self) -> Period { Period.covering(@start, @end) }
+
+// Unknown fields are refused, since a misspelled "faults" would charge for lost time.
+pub fn Records.from_json(source: [u8]) -> Records { json.decode_strict<Records>(source) }

@@ -1,0 +1,41 @@
+fn with_session(start: Str, end: Str) -> Text {
+  times = `"start":"` + start + `","end":"` + end + `"`
+  datasets = `"datasets":[{"id":"d1","deadline":"2026-09-01"}]`
+  `{"sessions":[{"id":"s1","team":"ada","beamline":"north",` + times + "," + datasets + "}]}"
+}
+
+fn refusal(source: Str) -> Text {
+  _ = Records.from_json(source) catch e { return "{e}" }
+  "accepted"
+}
+
+test "a session's length is right across a change of the clocks" {
+  records =
+    Records.from_json(with_session("2026-03-29T00:00:00+00:00", "2026-03-29T04:00:00+01:00"))
+  expect records.sessions[0].period().minutes() == 180
+}
+
+test "a dataset is required unless it says otherwise" {
+  records = Records.from_json(with_session("2026-03-02T09:00:00Z", "2026-03-02T10:00:00Z"))
+  expect records.sessions[0].datasets[0].is_required
+}
+
+test "a session lasts a whole number of minutes, and at least one" {
+  expect refusal(with_session("2026-03-02T09:00:00Z", "2026-03-02T09:00:00Z"))
+    == `"sessions[0]": must end after it starts`
+  expect refusal(with_session("2026-03-02T09:00:30Z", "2026-03-02T10:00:00Z"))
+    == `"sessions[0].start": must be a whole minute`
+}
+
+test "a misspelled field is refused" {
+  expect Records.from_json(`{"fault":[]}`) fails json.Error { .. }
+}
+
+test "a rate is a whole number of cents, and isn't negative" {
+  rate = each("-1", "0.001")
+  rates = `{"beamline":"north","from":"2026-01-01T00:00:00Z","setup":1,"calibration":1,"beam":`
+  expect Records.from_json(`{"rate_tables":[` + rates + rate + "}]}") fails json.Error {
+    path: "rate_tables[0].beam",
+    ..,
+  }
+}
