@@ -1,6 +1,6 @@
 // Short ways for tests to write records.
 import time { Date }
-import ./records { Dataset, Publication, Session }
+import ./records { Dataset, Fault, Publication, RateTable, Records, Session, SharedTime }
 
 pub fn day(text: Str) -> Date { Date.parse(text) else panic("{text} isn't a date") }
 
@@ -29,5 +29,27 @@ pub fn paper(dataset_id: Str, published_on: Str) -> Publication {
     id: "paper on {dataset_id}",
     published_on: day(published_on),
     datasets: [dataset_id],
+  }
+}
+
+pub fn setup(id: Str, start: Str, end: Str, take sessions: records.SessionIds) -> SharedTime {
+  SharedTime { id, work: :setup, beamline: "north", start: at(start), end: at(end), sessions }
+}
+
+pub fn fault(start: Str, end: Str) -> Fault {
+  Fault { cause: :facility, beamline: "north", start: at(start), end: at(end) }
+}
+
+// A minute costs 10.00 of beam, 2.00 of setup or 3.00 of calibration.
+pub fn rates() -> RateTable {
+  RateTable { beamline: "north", from: at("00:00"), beam: 600, setup: 120, calibration: 180 }
+}
+
+// Team ada has two hours and team bo has one, and they share 90 minutes of setup.
+pub fn two_teams() -> Records {
+  Records {
+    rate_tables: [rates()],
+    sessions: [session("a", "ada", "09:00", "11:00"), session("b", "bo", "11:00", "12:00")],
+    shared_time: [setup("align", "07:30", "09:00", ["a", "b"])],
   }
 }

@@ -1,0 +1,127 @@
+// Refuses records that contradict themselves, where billing from them would be a guess.
+import time { Date }
+import ./periods { Period }
+import ./records { Name, Records, Session }
+
+pub type Problem =
+  | repeated_id(Name)
+  | repeated_dataset(Name)
+  | repeated_rate_table(beamline: Name)
+  | unknown_session(shared: Name, session: Name)
+  | session_listed_twice(shared: Name, session: Name)
+  | unknown_dataset(publication: Name, dataset: Name)
+  | unknown_beamline(Name)
+  | deadline_too_early(dataset: Name)
+  | published_too_early(publication: Name, dataset: Name)
+  | double_booked(Name, Name)
+
+pub Problem is Shown {
+  fn text(self) -> Text {
+    match self {
+      :repeated_id(id) => "two sessions or shared times have the id {id}"
+      :repeated_dataset(id) => "two datasets have the id {id}"
+      :repeated_rate_table(beamline) => "two rate tables for {beamline} start at the same time"
+      :unknown_session(shared, session) => "{shared} lists {session}, which isn't a session"
+      :session_listed_twice(shared, session) => "{shared} lists {session} twice"
+      :unknown_dataset(publication, dataset) =>
+        "{publication} lists {dataset}, which isn't a dataset"
+      :unknown_beamline(beamline) => "a fault is on {beamline}, which has no rate table"
+      :deadline_too_early(dataset) => "the deadline of {dataset} is before its session"
+      :published_too_early(publication, dataset) =>
+        "{publication} came out before {dataset} was taken"
+      :double_booked(first, second) => "{first} and {second} overlap on the same beamline"
+    }
+  }
+}
+
+pub fn validate(records: Records) fails Problem {
+  bookings = bookings_in(records)
+  if first_repeat(bookings.map(booking => booking.id)) is some(id) { fail :repeated_id(id) }
+  if find_overlap(bookings) is some((first, second)) { fail :double_booked(first.id, second.id) }
+
+  validate_shared_time(records)
+  validate_datasets(records)
+  validate_beamlines(records)
+}
+
+fn validate_shared_time(records: Records) fails Problem {
+  session_ids = Set.of(records.sessions.map(session => session.id))
+  for shared in records.shared_time {
+    if first_repeat(shared.sessions) is some(id) { fail :session_listed_twice(shared.id, id) }
+    for id in shared.sessions {
+      if not session_ids.has(id) { fail :unknown_session(shared.id, id) }
+    }
+  }
+}
+
+fn validate_datasets(records: Records) fails Problem {
+  var taken_at = Map<Name, Moment>()
+  for session in records.sessions {
+    for dataset in session.datasets {
+      if taken_at.has(dataset.id) { fail :repeated_dataset(dataset.id) }
+      if is_over_by(dataset.deadline, session.start) { fail :deadline_too_early(dataset.id) }
+      taken_at[dataset.id] = session.start
+    }
+  }
+
+  for publication in records.publications {
+    for id in publication.datasets {
+      start = taken_at.get(id) else fail :unknown_dataset(publication.id, id)
+      if is_over_by(publication.published_on, start) {
+        fail :published_too_early(publication.id, id)
+      }
+    }
+  }
+}
+
+// A date has no time zone, so this allows it a day more than UTC would.
+fn is_over_by(day: Date, moment: Moment) -> Bool { time.days_between(day, time.date(moment)) > 1 }
+
+fn validate_beamlines(records: Records) fails Problem {
+  if first_repeat(records.rate_tables.map(rates => (rates.beamline, rates.from)))
+      is some((beamline, _)) {
+    fail :repeated_rate_table(beamline)
+  }
+
+  // A fault on a misspelled beamline would leave the time that it lost to be charged.
+  beamlines = Set.of(records.rate_tables.map(rates => rates.beamline))
+  for fault in records.faults {
+    if fault.beamline is some(name) and not beamlines.has(name) { fail :unknown_beamline(name) }
+  }
+}
+
+fn first_repeat<T: Key + Copy + Owned>(items: [T]) -> T? {
+  var seen = Set<T>()
+  for item in items {
+    if seen.has(item) { return item }
+    seen.add(item)
+  }
+
+  none
+}
+
+// The time that a session or a shared time takes on its beamline.
+data Booking { id: Name, beamline: Name, period: Period }
+
+fn bookings_in(records: Records) -> List<Booking> {
+  records.sessions.map(it => Booking { id: it.id, beamline: it.beamline, period: it.period() })
+    + records.shared_time.map(it => Booking {
+      id: it.id,
+      beamline: it.beamline,
+      period: it.period(),
+    })
+}
+
+// Two bookings of the same minute could each be billed for it.
+fn find_overlap(bookings: [Booking]) -> (Booking, Booking)? {
+  var latest = Map<Name, Booking>()
+  for booking in bookings.sorted_by(booking => booking.period.start) {
+    if latest.get(booking.beamline) is some(earlier) and earlier.period.overlaps(booking.period) {
+      return (earlier, booking)
+    }
+
+    latest[booking.beamline] = booking
+  }
+
+  none
+}

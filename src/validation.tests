@@ -1,0 +1,76 @@
+import ./records { Fault }
+import ./samples { at, dataset, day, fault, paper, rates, session, setup, two_teams }
+
+// Returns what's said about the sample records once they've been changed.
+fn verdict(change: fn(edit Records)) -> Text {
+  var changed = two_teams()
+  change(edit changed)
+  validate(changed) catch problem { return "{problem}" }
+  "accepted"
+}
+
+test "empty records, and bookings that only touch, are accepted" {
+  validate(Records {})
+  expect verdict(_ => {}) == "accepted"
+}
+
+test "a minute on a beamline can't be booked twice" {
+  expect verdict(it => it.sessions[1].start = at("10:59")) == "a and b overlap on the same beamline"
+  expect verdict(it => it.shared_time[0].end = at("09:01"))
+    == "align and a overlap on the same beamline"
+  expect verdict(it => it.shared_time.push(setup("again", "07:30", "09:00", ["a"])))
+    == "align and again overlap on the same beamline"
+  expect verdict(it => {
+    it.sessions.push(Session { ..session("c", "cy", "09:00", "12:00"), beamline: "south" })
+  }) == "accepted"
+}
+
+test "ids are unique" {
+  expect verdict(it => it.sessions[1].id = "a") == "two sessions or shared times have the id a"
+  expect verdict(it => it.shared_time[0].id = "a") == "two sessions or shared times have the id a"
+  expect verdict(it => it.sessions[1].datasets.push(dataset("a-data")))
+    == "two datasets have the id a-data"
+  expect verdict(it => it.rate_tables.push(rates()))
+    == "two rate tables for north start at the same time"
+  expect verdict(it => it.shared_time[0].sessions = ["a", "b", "a"]) == "align lists a twice"
+}
+
+test "a name has to refer to something" {
+  expect verdict(it => it.shared_time[0].sessions = ["a", "z"])
+    == "align lists z, which isn't a session"
+  expect verdict(it => it.publications.push(paper("z", "2026-05-01")))
+    == "paper on z lists z, which isn't a dataset"
+  expect verdict(it => it.faults.push(Fault { ..fault("09:00", "10:00"), beamline: "North" }))
+    == "a fault is on North, which has no rate table"
+}
+
+test "a dataset can't be due or published before it's taken" {
+  expect verdict(it => it.sessions[0].datasets[0].deadline = day("2026-02-28"))
+    == "the deadline of a-data is before its session"
+  expect verdict(it => it.publications.push(paper("a-data", "2026-02-28")))
+    == "paper on a-data came out before a-data was taken"
+
+  // In Hawaii, session a started on the evening of 1 March.
+  expect verdict(it => it.publications.push(paper("a-data", "2026-03-01"))) == "accepted"
+}
+
+type Hour = Int where 0 <= it <= 20
+type Hours = Int where 1 <= it <= 5
+
+test "an overlap is found exactly when some pair has one" (slots: List<(Bool, Hour, Hours)>) {
+  bookings = slots.map(((is_north, start, hours)) => Booking {
+    id: "x",
+    beamline: if is_north { "north" } else { "south" },
+    period: Period { start, end: start + hours },
+  })
+
+  var taken = Set<(Bool, Int)>(), is_taken_twice = false
+  for (is_north, start, hours) in slots {
+    for hour in start..start + hours {
+      if taken.has((is_north, hour)) { is_taken_twice = true }
+      taken.add((is_north, hour))
+    }
+  }
+
+  expect (find_overlap(bookings) is not none) == is_taken_twice
+}
