@@ -6,7 +6,7 @@ pub type Minute = Int where -10_000_000_000 <= it <= 10_000_000_000
 // The minutes from `start` up to `end`, which isn't included.
 pub data Period { start: Minute, end: Minute } where start < end
 
-const micros_per_minute = 60_000_000
+pub const micros_per_minute = 60_000_000
 
 pub fn is_whole_minute(moment: Moment) -> Bool { moment.micros() % micros_per_minute == 0 }
 
