@@ -1,0 +1,94 @@
+// Every invoice and refund that has been issued, in order.
+import json { Json }
+import time { Date }
+import ./documents { Document, Invoice }
+import ./records { Name }
+
+// An invoice is open until it's refunded. Whether it has been paid isn't recorded here.
+pub type Ledger {
+  pub readonly documents: List<Document> = [],
+  pub readonly open_invoices: Map<Name, Invoice> = Map(),  // By session.
+}
+  claim every session, invoice in @open_invoices { invoice.bill.session == session }
+
+  // What a team has been charged for a session, less its refunds, is its one open invoice or
+  // nothing. So no session is billed twice, and no refund is too large or goes to another team.
+  claim every session: Name, team: Name {
+    @documents.sum(document => cents_charged(document, session, team))
+      == cents_open(@open_invoices.get(session), team)
+  }
+
+pub spec fn cents_charged(document: Document, session: Name, team: Name) -> Int {
+  match document {
+    :invoice(it) => if it.bill.session == session and it.bill.team == team {
+      it.bill.total.units
+    } else {
+      0
+    }
+    :refund(it) => if it.bill.session == session and it.bill.team == team {
+      -it.bill.total.units
+    } else {
+      0
+    }
+  }
+}
+
+pub spec fn cents_open(invoice: Invoice?, team: Name) -> Int {
+  if invoice is some(open) and open.bill.team == team { open.bill.total.units } else { 0 }
+}
+
+pub fn Ledger.new() -> Ledger { Ledger {} }
+
+pub fn Ledger.next_number(self) -> Int { @documents.size + 1 }
+
+pub fn Ledger.last_date(self) -> Date? { @documents.last().map(document => document.date()) }
+
+// Whether this document can come next.
+pub fn Ledger.accepts(self, document: Document) -> Bool {
+  if document.number() != @next_number() { return false }
+  if @last_date() is some(last) and document.date() < last { return false }
+  match document {
+    :invoice(invoice) => not @open_invoices.has(invoice.bill.session)
+    :refund(refund) => @open_invoices.get(refund.bill.session) is some(open)
+      and open.number == refund.invoice
+      and open.bill == refund.bill
+  }
+}
+
+pub fn Ledger.post(edit self, document: Document) {
+  require @accepts(document)
+
+  claim @documents == old @documents + [document]
+
+  match document {
+    :invoice(invoice) => @open_invoices[invoice.bill.session] = invoice
+    :refund(refund) => _ = @open_invoices.swap_remove(refund.bill.session)
+  }
+
+  @documents.push(document)
+}
+
+data SavedLedger { documents: List<Document> }
+
+SavedLedger is Json { is_saved = true }
+
+// The position, counted from 1, of a saved document that doesn't follow from those before it.
+pub data Inconsistent { position: Int }
+
+pub Inconsistent is Shown {
+  fn text(self) -> Text { "document {@position} doesn't follow from those before it" }
+}
+
+pub fn Ledger.to_json(self) -> Text {
+  json.pretty(json.encode(SavedLedger { documents: @documents })) + "\n"
+}
+
+pub fn Ledger.from_json(source: [u8]) -> Ledger {
+  var ledger = Ledger.new()
+  for document in json.decode_saved<SavedLedger>(source).documents {
+    if not ledger.accepts(document) { fail Inconsistent { position: ledger.next_number() } }
+    ledger.post(document)
+  }
+
+  ledger
+}
