@@ -1,0 +1,125 @@
+// The library's entry point. It compares what's due on a day with what the ledger has billed, and
+// issues the difference. It reads no file and no clock.
+import json { Json }
+import time { Date }
+import ./bills { Bill }
+import ./costs { full_costs }
+import ./documents { Document, Invoice, Refund, RefundReason }
+import ./ledger { Ledger }
+import ./promises { Withheld, keeps_promise, published_by, withheld_datasets }
+import ./records { Amount, Name, Records, Session }
+import ./validation { validate }
+
+pub data Statement {
+  date: Date,
+  sessions: List<Assessment>,
+  issued: List<Document>,  // Only the new ones.
+}
+
+pub Statement is Json
+
+pub data Assessment {
+  session: Name,
+  team: Name,
+  verdict: Verdict,
+  withheld: List<Withheld>,
+  full_cost: Amount?,  // None until the session is over.
+}
+
+pub type Verdict = not_over | free | chargeable
+
+pub type LedgerMismatch = already_past(Date) | missing_session(Name)
+
+pub LedgerMismatch is Shown {
+  fn text(self) -> Text {
+    match self {
+      :already_past(last) => "the ledger already has a document from a later day, {last}"
+      :missing_session(id) => "session {id} has been invoiced, but isn't in the records"
+    }
+  }
+}
+
+// Adds the invoices and refunds that are due on `day` to the ledger. To see them without issuing
+// them, pass a copy of it.
+pub fn settle(edit ledger: Ledger, records: Records, day: Date) -> Statement {
+  claim if fails { identical(ledger, old ledger) }
+
+  validate(records)
+  check_ledger(ledger, records, day)
+  costs = full_costs(records, day)
+  published = published_by(records.publications, day)
+
+  first_new = ledger.documents.size
+  for session in records.sessions {
+    settle_session(edit ledger, session, costs.get(session.id), published, day)
+  }
+
+  Statement {
+    date: day,
+    sessions: records.sessions.map(
+      session => assess(session, costs.get(session.id), published, day)
+    ),
+    issued: copy ledger.documents[first_new..],
+  }
+}
+
+// Settling an earlier day, or from part of the records, would undo charges that are right.
+fn check_ledger(ledger: Ledger, records: Records, day: Date) fails LedgerMismatch {
+  if ledger.last_date() is some(last) and day < last { fail :already_past(last) }
+
+  ids = Set.of(records.sessions.map(session => session.id))
+  for id, _ in ledger.open_invoices {
+    if not ids.has(id) { fail :missing_session(id) }
+  }
+}
+
+// An invoice is never amended. If it's no longer right, it's refunded whole and replaced.
+fn settle_session(
+  edit ledger: Ledger,
+  session: Session,
+  cost: Bill?,
+  published: Set<Name>,
+  day: Date,
+) {
+  withheld = withheld_datasets(session, published, day)
+  due = if not withheld.is_empty() and cost is some(bill) and bill.total > 0 { cost } else { none }
+
+  if ledger.open_invoices.get(session.id) is some(open) {
+    if due == open.bill { return }
+    reason: RefundReason = if withheld.is_empty() { why_free(open, published) } else { :corrected }
+    refund = Refund {
+      number: ledger.next_number(),
+      date: day,
+      invoice: open.number,
+      reason,
+      bill: open.bill,
+    }
+
+    ledger.post(:refund(refund))
+  }
+
+  if due is some(bill) {
+    ledger.post(:invoice(Invoice { number: ledger.next_number(), date: day, withheld, bill }))
+  }
+}
+
+fn why_free(invoice: Invoice, published: Set<Name>) -> RefundReason {
+  if invoice.withheld.any(it => published.has(it.dataset)) { :published } else { :waived }
+}
+
+fn assess(session: Session, cost: Bill?, published: Set<Name>, day: Date) -> Assessment {
+  withheld = withheld_datasets(session, published, day)
+  Assessment {
+    session: session.id,
+    team: session.team,
+    verdict: if cost is none {
+      :not_over
+    } else if withheld.is_empty() {
+      :free
+    } else {
+      :chargeable
+    },
+    withheld,
+    full_cost: cost?.total,
+  }
+}

@@ -1,0 +1,90 @@
+import ./samples { dataset, day, fault, paper, session, two_teams }
+
+// Settles the ledger, and describes each document that's issued.
+fn issue(edit ledger: Ledger, records: Records, date: Str) -> List<Text> {
+  settle(edit ledger, records, day(date)).issued.map(document => match document {
+    :invoice(it) => "{it.number}: invoice {it.bill.team} {it.bill.total}"
+    :refund(it) =>
+      "{it.number}: refund {it.bill.team} {it.bill.total} of {it.invoice}, {it.reason.name}"
+  })
+}
+
+// Team bo has published, and team ada has missed its deadline and been invoiced 1320.00.
+fn after_a_missed_deadline() -> (Ledger, Records) {
+  var ledger = Ledger.new()
+  records = Records { ..two_teams(), publications: [paper("b-data", "2026-08-01")] }
+  expect issue(edit ledger, records, "2026-09-01") == []
+  expect issue(edit ledger, records, "2026-09-02") == ["1: invoice ada 1320.00"]
+  (ledger, records)
+}
+
+test "a missed deadline is invoiced once" {
+  var (ledger, records) = after_a_missed_deadline()
+  expect issue(edit ledger, records, each("2026-09-02", "9999-12-31")) == []
+}
+
+test "a late publication is refunded once" {
+  var (ledger, records) = after_a_missed_deadline()
+  records.publications.push(paper("a-data", "2026-12-01"))
+  expect issue(edit ledger, records, "2026-11-30") == []
+  expect issue(edit ledger, records, "2026-12-01") == ["2: refund ada 1320.00 of 1, published"]
+  expect issue(edit ledger, records, "2026-12-02") == []
+}
+
+test "a refund is of what was invoiced, whatever has changed since" {
+  var (ledger, records) = after_a_missed_deadline()
+  records.publications.push(paper("a-data", "2026-12-01"))
+  records.rate_tables[0].beam = 9000
+  records.sessions[0].team = "cy"
+  expect issue(edit ledger, records, "2026-12-01") == ["2: refund ada 1320.00 of 1, published"]
+}
+
+test "an extension is refunded, and invoiced again if it's missed too" {
+  var (ledger, records) = after_a_missed_deadline()
+  records.sessions[0].datasets[0].deadline = day("2026-12-01")
+  expect issue(edit ledger, records, "2026-10-01") == ["2: refund ada 1320.00 of 1, waived"]
+  expect issue(edit ledger, records, "2026-12-02") == ["3: invoice ada 1320.00"]
+}
+
+test "a fault that's logged late replaces the invoice" {
+  var (ledger, records) = after_a_missed_deadline()
+  records.faults.push(fault("09:00", "09:30"))
+  expect issue(edit ledger, records, "2026-10-01")
+    == ["2: refund ada 1320.00 of 1, corrected", "3: invoice ada 1020.00"]
+}
+
+test "a session that was lost with all of its setup isn't invoiced" {
+  var ledger = Ledger.new()
+  records = Records { ..two_teams(), faults: [fault("07:00", "11:00")] }
+  expect issue(edit ledger, records, "2026-09-02") == ["1: invoice bo 600.00"]
+}
+
+test "a team that keeps part of an experiment private pays for that part alone" {
+  var ledger = Ledger.new(), records = two_teams()
+  records.sessions[1].team = "ada"
+  records.sessions[1].datasets[0].kept_private_on = day("2026-04-01")
+  expect issue(edit ledger, records, "2026-04-01") == ["1: invoice ada 660.00"]
+}
+
+test "a session is refunded only when nothing is withheld" {
+  var (ledger, records) = after_a_missed_deadline()
+  records.sessions[0].datasets.push(dataset("a-extra"))
+  records.publications.append([paper("a-data", "2026-10-01"), paper("a-extra", "2026-11-01")])
+  expect issue(edit ledger, records, "2026-10-01") == []
+  expect issue(edit ledger, records, "2026-11-01") == ["2: refund ada 1320.00 of 1, published"]
+}
+
+test "a session that's private from the start is invoiced once it's over" {
+  var ledger = Ledger.new(), records = two_teams()
+  records.sessions[0].datasets[0].kept_private_on = day("2026-01-01")
+  before = settle(edit ledger, records, day("2026-03-01"))
+  expect before.issued == [] and before.sessions.map(it => it.verdict) == [:not_over, :not_over]
+  after = settle(edit ledger, records, day("2026-03-02"))
+  expect after.issued.size == 1 and after.sessions.map(it => it.verdict) == [:chargeable, :free]
+}
+
+test "an earlier day, or records that lack an invoiced session, are refused" {
+  var (ledger, records) = after_a_missed_deadline()
+  expect issue(edit ledger, records, "2026-09-01") fails LedgerMismatch.already_past(_)
+  expect issue(edit ledger, Records {}, "2026-09-02") fails LedgerMismatch.missing_session("a")
+}
