@@ -39,10 +39,38 @@ pub LedgerMismatch is Shown {
   }
 }
 
+// A session that keeps its promise has no open invoice. Any other has one for its full cost, as
+// soon as there's something to pay.
+pub spec fn is_settled(
+  open: Invoice?,
+  session: Session,
+  cost: Bill?,
+  published: Set<Name>,
+  day: Date,
+) -> Bool {
+  if not keeps_promise(session, published, day) and cost is some(bill) and bill.total > 0 {
+    open is some(invoice) and invoice.bill == bill
+  } else {
+    open is none
+  }
+}
+
 // Adds the invoices and refunds that are due on `day` to the ledger. To see them without issuing
 // them, pass a copy of it.
 pub fn settle(edit ledger: Ledger, records: Records, day: Date) -> Statement {
   claim if fails { identical(ledger, old ledger) }
+  claim if succeeds { ledger.documents == old ledger.documents + result.issued }
+  claim if succeeds {
+    every session in records.sessions {
+      is_settled(
+        ledger.open_invoices.get(session.id),
+        session,
+        full_costs(records, day).get(session.id),
+        published_by(records.publications, day),
+        day,
+      )
+    }
+  }
 
   validate(records)
   check_ledger(ledger, records, day)
@@ -81,6 +109,21 @@ fn settle_session(
   published: Set<Name>,
   day: Date,
 ) {
+  proved require if cost is some(bill) { bill.session == session.id }
+
+  claim is_settled(ledger.open_invoices.get(session.id), session, cost, published, day)
+  claim every other: Name {
+    other == session.id or ledger.open_invoices.get(other) == (old ledger).open_invoices.get(other)
+  }
+
+  claim ledger.documents.size >= (old ledger).documents.size
+    and ledger.documents[..(old ledger).documents.size] == (old ledger).documents
+
+  // Settling again issues nothing.
+  claim if is_settled((old ledger).open_invoices.get(session.id), session, cost, published, day) {
+    identical(ledger, old ledger)
+  }
+
   withheld = withheld_datasets(session, published, day)
   due = if not withheld.is_empty() and cost is some(bill) and bill.total > 0 { cost } else { none }
 

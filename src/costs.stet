@@ -21,11 +21,35 @@ pub CostError is Shown {
 // Time is only billed once it has been spent.
 pub fn is_over(end: Moment, day: Date) -> Bool { time.date(end) <= day }
 
+// The bill goes to the session's team, and starts with the beam time that wasn't lost.
+pub spec fn is_bill_for(bill: Bill, session: Session, records: Records) -> Bool {
+  bill.session == session.id
+    and bill.team == session.team
+    and bill.lines.size > 0
+    and bill.lines[0].charged_minutes
+      == session.period().minutes() - count_down(records.faults, session.beamline, session.period())
+}
+
 // Returns a bill for each session that's over by `day`, under its id. The records have to be valid.
 pub fn full_costs(records: Records, day: Date) -> Map<Name, Bill> {
+  proved require records.sessions.all_distinct(session => session.id)
+
+  claim if succeeds {
+    every session in records.sessions {
+      result.has(session.id) == is_over(session.end, day)
+        and (if result.get(session.id) is some(bill) { is_bill_for(bill, session, records) })
+    }
+  }
+
   shares_by_session = apportion(records, day)
   var costs = Map<Name, Bill>()
-  for session in records.sessions {
+  for at, session in records.sessions {
+    invariant every later in records.sessions[at..] { not costs.has(later.id) }
+    invariant every done in records.sessions[..at] { costs.has(done.id) == is_over(done.end, day) }
+    invariant every done in records.sessions[..at] {
+      if costs.get(done.id) is some(bill) { is_bill_for(bill, done, records) }
+    }
+
     if not is_over(session.end, day) { continue }
     var lines: List<Line> = [
       cost_of(records, session.id, :beam, session.beamline, session.start, session.end),

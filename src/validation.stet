@@ -35,6 +35,8 @@ pub Problem is Shown {
 }
 
 pub fn validate(records: Records) fails Problem {
+  claim if succeeds { records.sessions.all_distinct(session => session.id) }
+
   bookings = bookings_in(records)
   if first_repeat(bookings.map(booking => booking.id)) is some(id) { fail :repeated_id(id) }
   if find_overlap(bookings) is some((first, second)) { fail :double_booked(first.id, second.id) }
@@ -91,6 +93,8 @@ fn validate_beamlines(records: Records) fails Problem {
 }
 
 fn first_repeat<T: Key + Copy + Owned>(items: [T]) -> T? {
+  claim if result is none { items.all_distinct(item => item) }
+
   var seen = Set<T>()
   for item in items {
     if seen.has(item) { return item }
