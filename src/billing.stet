@@ -4,6 +4,7 @@ import json { Json }
 import time { Date }
 import ./bills { Bill }
 import ./costs { full_costs }
+import ./deadlines { Deadline, approaching }
 import ./documents { Document, Invoice, Refund, RefundReason }
 import ./ledger { Ledger }
 import ./promises { Withheld, keeps_promise, published_by, withheld_datasets }
@@ -14,6 +15,7 @@ pub data Statement {
   date: Date,
   sessions: List<Assessment>,
   issued: List<Document>,  // Only the new ones.
+  deadlines: List<Deadline>,
 }
 
 pub Statement is Json
@@ -88,6 +90,7 @@ pub fn settle(edit ledger: Ledger, records: Records, day: Date) -> Statement {
       session => assess(session, costs.get(session.id), published, day)
     ),
     issued: copy ledger.documents[first_new..],
+    deadlines: approaching(records.sessions, published, day),
   }
 }
 
