@@ -1,0 +1,179 @@
+// Plays generated histories through the library, and compares each team's balance with that of a
+// slow model. The model goes minute by minute, and calls none of the library's rules.
+import time { Date }
+import ./billing { settle }
+import ./ledger { Ledger }
+import ./records { Cause, Dataset, Fault, Money, Records, Session, SharedTime, Work }
+import ./samples { at, dataset, day, rates }
+
+type Index = Int where 0 <= it <= 2
+type Length = Int where 1 <= it <= 30
+type Offset = Int where 0 <= it <= 150
+type Cents = Int where 0 <= it <= 99_999
+
+type Step =
+  | wait(Length)
+  | publish(session: Index, dataset: Bool)
+  | keep_private(session: Index, dataset: Bool)
+  | extend(session: Index, dataset: Bool)
+  | log_fault(Cause, beamline: Index, start: Offset, Length)
+  | change_rate(south: Bool, Work, Cents)
+  | change_length(session: Index, Length)
+  | stop_sharing(calibration: Bool, session: Index)
+
+const teams = ["ada", "bo", "ada"]
+
+fn minute(offset: Int) -> Moment { at("09:00") + 1m * offset }
+
+fn after(date: Date, days: Int) -> Date { date.plus_days(days) else panic("that's a near date") }
+
+// A setup, three sessions and a calibration, each in its own half hour.
+fn starting_records() -> Records {
+  sessions = List.filled_by(3, i => Session {
+    id: "s{i}",
+    team: teams[i],
+    beamline: if i == 2 { "south" } else { "north" },
+    start: minute(30 + 30 * i),
+    end: minute(50 + 30 * i),
+    datasets: [
+      Dataset { ..dataset("s{i}-0"), deadline: day("2026-03-04") },
+      Dataset { ..dataset("s{i}-1"), deadline: day("2026-03-20"), is_required: i != 1 },
+    ],
+  })
+
+  setup = SharedTime {
+    id: "setup",
+    work: :setup,
+    beamline: "north",
+    start: minute(1),
+    end: minute(30),
+    sessions: ["s2", "s0", "s1"],
+  }
+
+  calibration = SharedTime {
+    ..setup,
+    id: "check",
+    work: :calibration,
+    beamline: "south",
+    start: minute(120),
+    end: minute(145),
+  }
+
+  Records {
+    rate_tables: [rates(), records.RateTable { ..rates(), beamline: "south", beam: 333.33 }],
+    sessions,
+    shared_time: [setup, calibration],
+  }
+}
+
+fn apply(edit world: Records, edit today: Date, step: Step) {
+  match step {
+    :wait(days) => today = after(today, days)
+    :publish(i, second) =>
+      world.publications.push(samples.paper("s{i}-{Int(second)}", "{after(today, i)}"))
+    :keep_private(i, second) =>
+      world.sessions[i].datasets[Int(second)].kept_private_on = after(today, i)
+    :extend(i, second) => world.sessions[i].datasets[Int(second)].deadline = after(today, 5)
+    :log_fault(cause, beamline, start, length) => world.faults.push(Fault {
+      cause,
+      beamline: if beamline == 2 { none } else if beamline == 1 { "south" } else { "north" },
+      start: minute(start),
+      end: minute(start + length),
+    })
+    :change_rate(south, :beam, cents) => world.rate_tables[Int(south)].beam = Money.units(cents)
+    :change_rate(south, :setup, cents) => world.rate_tables[Int(south)].setup = Money.units(cents)
+    :change_rate(south, :calibration, cents) =>
+      world.rate_tables[Int(south)].calibration = Money.units(cents)
+    :change_length(i, length) => world.sessions[i].end = world.sessions[i].start + 1m * length
+    :stop_sharing(calibration, i) => {
+      edit shared = world.shared_time[Int(calibration)]
+      if shared.sessions.size > 1 { shared.sessions = shared.sessions.filter(id => id != "s{i}") }
+    }
+  }
+}
+
+fn is_free(world: Records, session: Session, today: Date) -> Bool {
+  session.datasets.filter(it => it.is_required).all(it => {
+    is_out =
+      world.publications.any(paper => paper.published_on <= today and paper.datasets.has(it.id))
+    is_private = it.kept_private_on is some(date) and date <= today
+    is_out or (today <= it.deadline and not is_private)
+  })
+}
+
+fn working_minutes(world: Records, beamline: Str, start: Moment, end: Moment) -> Int {
+  var count = 0, now = start
+  while now < end {
+    is_down = world.faults.any(it => {
+      it.cause == :facility
+        and (it.beamline is none or it.beamline == beamline)
+        and it.start <= now < it.end
+    })
+
+    if not is_down { count += 1 }
+    now += 1m
+  }
+
+  count
+}
+
+// Deals the minutes one at a time, each to the session that's furthest below its exact share.
+fn share_of(world: Records, shared: SharedTime, session: Session) -> Int {
+  served = world.sessions.filter(it => shared.sessions.has(it.id))
+  position = served.find_where(it => it.id == session.id) else return 0
+  weights = served.map(it => (it.end - it.start).seconds())
+  minutes = working_minutes(world, shared.beamline, shared.start, shared.end)
+  var dealt = List.filled(served.size, 0)
+  for _ in 0..minutes {
+    shortfalls = List.filled_by(served.size, i => minutes * weights[i] - dealt[i] * weights.sum())
+    dealt[shortfalls.find(shortfalls.max() else 0) else panic("the largest is in the list")] += 1
+  }
+
+  dealt[position]
+}
+
+fn cents_due(world: Records, session: Session, today: Date) -> Int {
+  if is_free(world, session, today) { return 0 }
+  beam_rate = world.rate_tables[Int(session.beamline == "south")].beam
+  working_minutes(world, session.beamline, session.start, session.end) * beam_rate.units / 60
+    + share_of(world, world.shared_time[0], session) * world.rate_tables[0].setup.units / 60
+    + share_of(world, world.shared_time[1], session) * world.rate_tables[1].calibration.units / 60
+}
+
+fn reversed(world: Records) -> Records {
+  Records {
+    rate_tables: world.rate_tables.reversed(),
+    sessions: world.sessions.reversed(),
+    shared_time: world.shared_time.reversed()
+      .map(it => SharedTime { ..it, sessions: it.sessions.reversed() }),
+    faults: world.faults.reversed(),
+    publications: world.publications.reversed(),
+  }
+}
+
+test "each team's balance matches the model's after every step" (
+  steps: List<Step>,
+  starts_late: Bool,
+) {
+  var world = starting_records(), ledger = Ledger.new(), balances = Map<Text, Int>()
+  var today = day(if starts_late { "2026-03-05" } else { "2026-03-02" })
+  for step in steps {
+    apply(edit world, edit today, step)
+    for document in settle(edit ledger, world, today).issued {
+      match document {
+        :invoice(it) => balances.get_or_insert(it.bill.team, 0) += it.bill.total.units
+        :refund(it) => balances.get_or_insert(it.bill.team, 0) -= it.bill.total.units
+      }
+    }
+
+    for team in ["ada", "bo"] {
+      due = world.sessions.filter(it => it.team == team).sum(it => cents_due(world, it, today))
+      expect (balances.get(team) else 0) == due
+    }
+
+    // Running it again issues nothing, even with the records in another order.
+    expect settle(edit ledger, reversed(world), today).issued == []
+  }
+
+  expect Ledger.from_json(ledger.to_json()).documents == ledger.documents
+}
