@@ -1,5 +1,8 @@
 // These tests run the real main on a simulated machine.
-import server/scenarios { CommandResult, run_command, start_command, write_file }
+import server/scenarios {
+  CommandResult, check_all_or_nothing, check_concurrent, move_clock, read_file_bytes, run_command,
+  start_command, write_file,
+}
 
 const sample: [u8] = embed "../sample/records.json"
 
@@ -62,4 +65,82 @@ test "damaged records are billed or refused, without a panic" (position: u16, ne
   records = Records.from_json(source) catch _ { return }
   var ledger = Ledger.new()
   _ = settle(edit ledger, records, Date { year: 2026, month: 10, day: 1 }) catch _ { return }
+}
+
+// Runs a scene in 2027, with an empty ledger in the file named "ledger".
+fn with_ledger(scene: fn()) {
+  with_tool(() => {
+    move_clock(Date { year: 2027, month: 1, day: 9 }.start_of_day() + 12h - Clock.now())
+    expect run_command("init --ledger ledger")
+      == CommandResult { stdout: "Started an empty ledger.\n" }
+    scene()
+  })
+}
+
+// Returns the first line of each invoice and refund that the command prints.
+fn headings(arguments: Str) -> List<Text> {
+  outcome = run_command(arguments)
+  expect outcome.exit_code == 0
+  outcome.stdout.lines().filter(line => line.contains(" for session ")).map(line => "{line}")
+}
+
+test "a year of billing" with scenarios {
+  with_ledger(() => {
+    private = "Invoice 1, 2026-06-01, to Okafor for session shock-2"
+    late = "Invoice 2, 2026-09-02, to Lindqvist for session plasma-1"
+    refund = "Refund 3 of invoice 2, 2027-01-09, to Lindqvist for session plasma-1"
+    expect headings("issue records --ledger ledger --on 2026-06-01") == [private]
+    expect headings("issue records --ledger ledger --on 2026-09-01") == []
+    expect headings("preview records --ledger ledger --on 2026-09-02") == [late]
+    expect headings("issue records --ledger ledger --on 2026-09-02") == [late]
+    expect headings("issue records --ledger ledger") == [refund]
+    expect headings("issue records --ledger ledger") == []
+    expect headings("history --ledger ledger") == [private, late, refund]
+    expect run_command("history --ledger ledger --json").stdout.bytes == read_file_bytes("ledger")
+  })
+}
+
+test "a ledger that's missing or damaged is never started afresh" with scenarios {
+  with_ledger(() => {
+    expect run_command("issue records --ledger typo")
+      == CommandResult { exit_code: 2, stderr: "beamtime: \"typo\": no such file or folder\n" }
+    expect read_file_bytes("typo") is none
+
+    write_file("ledger", "cut")
+    expect run_command("issue records --ledger ledger").exit_code == 1
+    expect run_command("init --ledger ledger").exit_code == 2
+    expect read_file_bytes("ledger") == "cut".bytes
+
+    expect run_command("issue records --ledger records").exit_code == 1
+    expect read_file_bytes("records") == sample
+  })
+}
+
+test "nothing is issued for a day that hasn't come, or before the last document" with scenarios {
+  with_ledger(() => {
+    expect run_command("issue records --ledger ledger --on 2027-01-10")
+      == refusal("2027-01-10 hasn't come yet in UTC, so it can only be previewed")
+    expect headings("issue records --ledger ledger --on 2027-01-09").size == 1
+    expect run_command("issue records --ledger ledger --on 2027-01-08")
+      == refusal("the ledger already has a document from a later day, 2027-01-09")
+  })
+}
+
+test "two runs at once act as if one ran after the other" with scenarios {
+  with_ledger(
+    () => check_concurrent(
+      "issue records --ledger ledger --on 2026-09-02",
+      each(
+        "issue records --ledger ledger --on 2026-09-02",
+        "issue records --ledger ledger",
+        "history --ledger ledger",
+      ),
+    )
+  )
+}
+
+test "whatever fails, the ledger gets all of the new documents or none" with scenarios {
+  with_ledger(() => check_all_or_nothing("issue records --ledger ledger --on 2026-09-02", reads: [
+    "history --ledger ledger",
+  ]))
 }
