@@ -77,9 +77,9 @@ test "a session is refunded only when nothing is withheld" {
 test "a session that's private from the start is invoiced once it's over" {
   var ledger = Ledger.new(), records = two_teams()
   records.sessions[0].datasets[0].kept_private_on = day("2026-01-01")
-  before = settle(edit ledger, records, day("2026-03-01"))
+  before = settle(edit ledger, records, day("2026-03-02"))
   expect before.issued == [] and before.sessions.map(it => it.verdict) == [:not_over, :not_over]
-  after = settle(edit ledger, records, day("2026-03-02"))
+  after = settle(edit ledger, records, day("2026-03-03"))
   expect after.issued.size == 1 and after.sessions.map(it => it.verdict) == [:chargeable, :free]
 }
 

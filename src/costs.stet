@@ -18,8 +18,8 @@ pub CostError is Shown {
   }
 }
 
-// Time is only billed once it has been spent.
-pub fn is_over(end: Moment, day: Date) -> Bool { time.date(end) <= day }
+// Time is only billed once it has been spent, and a day may be settled at its very start.
+pub fn is_over(end: Moment, day: Date) -> Bool { end <= day.start_of_day() }
 
 // The bill goes to the session's team, and starts with the beam time that wasn't lost.
 pub spec fn is_bill_for(bill: Bill, session: Session, records: Records) -> Bool {

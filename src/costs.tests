@@ -5,7 +5,7 @@ import ./samples { at, day, fault, rates, setup, two_teams }
 fn costs_after(change: fn(edit Records)) -> List<Text> {
   var changed = two_teams()
   change(edit changed)
-  full_costs(changed, day("2026-03-02")).map((id, bill) => {
+  full_costs(changed, day("2026-03-03")).map((id, bill) => {
     lines = bill.lines.map(line => "{line.booking} {line.charged_minutes} {line.amount}")
     "{id}: " + lines.join(", ")
   })

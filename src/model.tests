@@ -156,7 +156,7 @@ test "each team's balance matches the model's after every step" (
   starts_late: Bool,
 ) {
   var world = starting_records(), ledger = Ledger.new(), balances = Map<Text, Int>()
-  var today = day(if starts_late { "2026-03-05" } else { "2026-03-02" })
+  var today = day(if starts_late { "2026-03-05" } else { "2026-03-03" })
   for step in steps {
     apply(edit world, edit today, step)
     for document in settle(edit ledger, world, today).issued {
