@@ -36,6 +36,7 @@ pub Problem is Shown {
 
 pub fn validate(records: Records) fails Problem {
   claim if succeeds { records.sessions.all_distinct(session => session.id) }
+  claim if succeeds { are_all_apart(bookings_in(records)) }
 
   bookings = bookings_in(records)
   if first_repeat(bookings.map(booking => booking.id)) is some(id) { fail :repeated_id(id) }
@@ -116,10 +117,32 @@ fn bookings_in(records: Records) -> List<Booking> {
     })
 }
 
+spec fn are_apart(a: Booking, b: Booking) -> Bool {
+  a.beamline != b.beamline or a.period.end <= b.period.start or b.period.end <= a.period.start
+}
+
+spec fn are_all_apart(bookings: [Booking]) -> Bool {
+  every i in 0..bookings.size {
+    every j in 0..bookings.size { i == j or are_apart(bookings[i], bookings[j]) }
+  }
+}
+
 // Two bookings of the same minute could each be billed for it.
 fn find_overlap(bookings: [Booking]) -> (Booking, Booking)? {
+  claim if result is none { are_all_apart(bookings) }
+
+  in_order = bookings.sorted_by(booking => booking.period.start)
   var latest = Map<Name, Booking>()
-  for booking in bookings.sorted_by(booking => booking.period.start) {
+  for at, booking in in_order {
+    invariant are_all_apart(in_order[..at])
+    invariant every done in in_order[..at] {
+      latest.get(done.beamline) is some(last) and done.period.end <= last.period.end
+    }
+
+    invariant every _, last in latest {
+      every next in in_order[at..] { last.period.start <= next.period.start }
+    }
+
     if latest.get(booking.beamline) is some(earlier) and earlier.period.overlaps(booking.period) {
       return (earlier, booking)
     }
@@ -127,5 +150,6 @@ fn find_overlap(bookings: [Booking]) -> (Booking, Booking)? {
     latest[booking.beamline] = booking
   }
 
+  proof permutation_all_pairs(in_order, bookings, (a, b) => are_apart(a, b))
   none
 }
