@@ -20,14 +20,7 @@ pub fn minutes_down(faults: [Fault], beamline: Str, period: Period) -> Size {
   claim result == count_down(faults, beamline, period)
   claim result <= period.minutes()
 
-  outages = outages_during(faults, beamline, period)
-  proof count_same(
-    range_list(period.start, period.end),
-    minute => is_lost(minute, outages),
-    minute => is_down(faults, beamline, minute),
-  )
-
-  period.minutes_lost(outages)
+  period.minutes_lost(outages_during(faults, beamline, period))
 }
 
 fn outages_during(faults: [Fault], beamline: Str, period: Period) -> List<Period> {

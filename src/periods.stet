@@ -53,6 +53,7 @@ pub fn Period.minutes_lost(self, outages: [Period]) -> Int {
     from = max(outage.start, counted_to)
     to = min(outage.end, @end)
     if from < to {
+      // No minute in the gap before this outage is lost, and every minute inside it is.
       proof count_run(@start, counted_to, from, outages)
       proof count_run(@start, from, to, outages)
       lost += to - from

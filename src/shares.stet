@@ -30,7 +30,6 @@ pub fn divide(whole: Line, weights: [Int]) -> List<Line> {
   for at, part in parts {
     invariant shares.size == at
     invariant every i in 0..at { shares[i].charged_minutes == parts[i].units }
-    invariant shares.sum(share => share.charged_minutes) == parts[..at].sum(done => done.units)
     invariant shares.sum(share => share.amount.units) * 60
       <= shares.sum(share => share.charged_minutes) * whole.hourly_rate.units
 

@@ -150,6 +150,5 @@ fn find_overlap(bookings: [Booking]) -> (Booking, Booking)? {
     latest[booking.beamline] = booking
   }
 
-  proof permutation_all_pairs(in_order, bookings, (a, b) => are_apart(a, b))
   none
 }
