@@ -22,3 +22,32 @@ SPEC.md is a brief. These are the choices that the facility should confirm.
 3. No minute is billed twice, however often the billing is run.
 4. Time lost to the facility's own faults is never charged.
 5. When publication follows, the team that was invoiced gets back exactly what it was invoiced, once.
+
+## Other rules
+- A deadline includes its own day. A session is chargeable from the day after, or from the day that
+  a required dataset is declared private.
+- A declaration or a publication counts from its own date, even if it's entered earlier.
+- Publication outranks a declaration, whichever came first. There are no retractions, but removing a
+  publication from the records has the same effect.
+- "Today" is the date in UTC. A booking is billed once it has ended by the start of the day being
+  settled, in UTC. `issue` refuses a day that hasn't come.
+- A day before the ledger's last document is refused, in a preview too.
+- Each invoice is for one session, and none is issued for a total of zero.
+- An invoice is never amended. If a late fault, a new rate, a later calibration or any other change
+  alters its lines or its team, it's refunded whole and a new one is issued.
+- Extending a deadline, withdrawing a declaration or marking a dataset as not required refunds the
+  invoice if that leaves nothing withheld.
+- A refund doesn't depend on payment, which isn't recorded.
+- Records that lack a session with an open invoice are refused. `issue` never creates a ledger.
+- A booking is priced at its own beamline's rates when it starts. Every booking that's over needs a
+  rate table, even if it stays free. All amounts are in one currency, with no tax.
+- Shared time may serve sessions on other beamlines, and sessions that are still to come.
+- The odd minutes of shared time go to the largest remainders, and then to the session that starts
+  first. So a fault in a setup, though it lowers the total, can add a minute to one share.
+- Bookings are in whole minutes. A fault may have seconds, and takes every minute that it touches.
+  A fault that a team caused is still charged.
+- A deadline is listed even if its session is already chargeable for another dataset.
+- Names are compared exactly. Sessions and shared time have one set of ids, and datasets another.
+- Records are refused whole for an unknown field, a repeated id, a name that refers to nothing,
+  bookings that overlap on a beamline, two rate tables that start together on one, or a deadline or
+  a publication more than a day before its session's date in UTC.
