@@ -47,7 +47,8 @@ SPEC.md is a brief. These are the choices that the facility should confirm.
 - Bookings are in whole minutes. A fault may have seconds, and takes every minute that it touches.
   A fault that a team caused is still charged.
 - A deadline is listed even if its session is already chargeable for another dataset.
-- Names are compared exactly. Sessions and shared time have one set of ids, and datasets another.
+- Names are compared exactly. Sessions and shared time have one set of ids, datasets another, and
+  publications a third. A dataset may be in several publications.
 - Records are refused whole for an unknown field, a repeated id, a name that refers to nothing,
   bookings that overlap on a beamline, two rate tables that start together on one, or a deadline or
   a publication more than a day before its session's date in UTC.

@@ -3,7 +3,7 @@
 import time { Date }
 import ./billing { settle }
 import ./ledger { Ledger }
-import ./records { Cause, Dataset, Fault, Money, Records, Session, SharedTime, Work }
+import ./records { Cause, Dataset, Fault, Money, Publication, Records, Session, SharedTime, Work }
 import ./samples { at, dataset, day, rates }
 
 type Index = Int where 0 <= it <= 2
@@ -69,8 +69,11 @@ fn starting_records() -> Records {
 fn apply(edit world: Records, edit today: Date, step: Step) {
   match step {
     :wait(days) => today = after(today, days)
-    :publish(i, second) =>
-      world.publications.push(samples.paper("s{i}-{Int(second)}", "{after(today, i)}"))
+    :publish(i, second) => world.publications.push(Publication {
+      id: "paper {world.publications.size}",
+      published_on: after(today, i),
+      datasets: ["s{i}-{Int(second)}"],
+    })
     :keep_private(i, second) =>
       world.sessions[i].datasets[Int(second)].kept_private_on = after(today, i)
     :extend(i, second) => world.sessions[i].datasets[Int(second)].deadline = after(today, 5)

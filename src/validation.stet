@@ -6,6 +6,7 @@ import ./records { Name, Records, Session }
 pub type Problem =
   | repeated_id(Name)
   | repeated_dataset(Name)
+  | repeated_publication(Name)
   | repeated_rate_table(beamline: Name)
   | unknown_session(shared: Name, session: Name)
   | session_listed_twice(shared: Name, session: Name)
@@ -20,6 +21,7 @@ pub Problem is Shown {
     match self {
       :repeated_id(id) => "two sessions or shared times have the id {id}"
       :repeated_dataset(id) => "two datasets have the id {id}"
+      :repeated_publication(id) => "two publications have the id {id}"
       :repeated_rate_table(beamline) => "two rate tables for {beamline} start at the same time"
       :unknown_session(shared, session) => "{shared} lists {session}, which isn't a session"
       :session_listed_twice(shared, session) => "{shared} lists {session} twice"
@@ -65,6 +67,10 @@ fn validate_datasets(records: Records) fails Problem {
       if is_over_by(dataset.deadline, session.start) { fail :deadline_too_early(dataset.id) }
       taken_at[dataset.id] = session.start
     }
+  }
+
+  if first_repeat(records.publications.map(publication => publication.id)) is some(id) {
+    fail :repeated_publication(id)
   }
 
   for publication in records.publications {

@@ -1,4 +1,4 @@
-import ./records { Fault }
+import ./records { Fault, Publication }
 import ./samples { at, dataset, day, fault, paper, rates, session, setup, two_teams }
 
 // Returns what's said about the sample records once they've been changed.
@@ -33,6 +33,15 @@ test "ids are unique" {
   expect verdict(it => it.rate_tables.push(rates()))
     == "two rate tables for north start at the same time"
   expect verdict(it => it.shared_time[0].sessions = ["a", "b", "a"]) == "align lists a twice"
+}
+
+test "publications have a set of ids of their own" {
+  first = Publication { ..paper("a-data", "2026-05-01"), id: "a" }
+  other = Publication { ..paper("b-data", "2026-06-01"), id: "a" }
+  expect verdict(it => it.publications = [first, other]) == "two publications have the id a"
+
+  // A dataset may be in several publications.
+  expect verdict(it => it.publications = [first, paper("a-data", "2026-06-01")]) == "accepted"
 }
 
 test "a name has to refer to something" {
