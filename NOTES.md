@@ -37,13 +37,18 @@ SPEC.md is a brief. These are the choices that the facility should confirm.
   alters its lines or its team, it's refunded whole and a new one is issued.
 - Extending a deadline, withdrawing a declaration or marking a dataset as not required refunds the
   invoice if that leaves nothing withheld.
+- A refund's reason is `published` if the session is free again and any dataset that its invoice
+  named has been published, `waived` if it's free again otherwise, and `corrected` if it isn't free.
 - A refund doesn't depend on payment, which isn't recorded.
 - Records that lack a session with an open invoice are refused. `issue` never creates a ledger.
 - A booking is priced at its own beamline's rates when it starts. Every booking that's over needs a
   rate table, even if it stays free. All amounts are in one currency, with no tax.
 - Shared time may serve sessions on other beamlines, and sessions that are still to come.
 - The odd minutes of shared time go to the largest remainders, and then to the session that starts
-  first. So a fault in a setup, though it lowers the total, can add a minute to one share.
+  first, or has the lower id. So a fault in a setup, though it lowers the total, can add a minute to
+  one share.
+- A bill lists its beam time, and then its shares by start and id. The order of the records never
+  changes a bill.
 - Bookings are in whole minutes. A fault may have seconds, and takes every minute that it touches.
   A fault that a team caused is still charged.
 - A deadline is listed even if its session is already chargeable for another dataset.

@@ -1,3 +1,4 @@
+import ./records { SharedTime }
 import ./samples { dataset, day, fault, paper, session, two_teams }
 
 // Settles the ledger, and describes each document that's issued.
@@ -72,6 +73,32 @@ test "a session is refunded only when nothing is withheld" {
   records.publications.append([paper("a-data", "2026-10-01"), paper("a-extra", "2026-11-01")])
   expect issue(edit ledger, records, "2026-10-01") == []
   expect issue(edit ledger, records, "2026-11-01") == ["2: refund ada 1320.00 of 1, published"]
+}
+
+test "a refund is for publication if any dataset on its invoice has been published" {
+  var ledger = Ledger.new(), records = two_teams()
+  records.sessions[0].datasets.push(dataset("a-extra"))
+  records.sessions[1].datasets = []
+  expect issue(edit ledger, records, "2026-09-02") == ["1: invoice ada 1320.00"]
+  records.publications.push(paper("a-data", "2026-10-01"))
+  records.sessions[0].datasets[1].is_required = false
+  expect issue(edit ledger, records, "2026-10-01") == ["2: refund ada 1320.00 of 1, published"]
+}
+
+test "a calibration that comes after an invoice replaces it" {
+  var (ledger, records) = after_a_missed_deadline()
+  start = day("2026-10-01").start_of_day()
+  records.shared_time.push(SharedTime {
+    ..records.shared_time[0],
+    id: "check",
+    work: :calibration,
+    start,
+    end: start + 30m,
+  })
+
+  expect issue(edit ledger, records, "2026-10-01") == []
+  expect issue(edit ledger, records, "2026-10-02")
+    == ["2: refund ada 1320.00 of 1, corrected", "3: invoice ada 1380.00"]
 }
 
 test "a session that's private from the start is invoiced once it's over" {

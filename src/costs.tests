@@ -1,5 +1,5 @@
 import ./records { Money, RateTable }
-import ./samples { at, day, fault, rates, setup, two_teams }
+import ./samples { at, day, fault, rates, session, setup, two_teams }
 
 // Returns each session's lines, as "booking minutes amount", once the sample has been changed.
 fn costs_after(change: fn(edit Records)) -> List<Text> {
@@ -43,6 +43,48 @@ test "the odd minute of a calibration goes to the session that ran first" {
   }) == ["a: a 60 600.00, check 2 6.00", "b: b 60 600.00, check 1 3.00"]
 }
 
+test "the odd minute goes by start before id, and by id if the sessions start together" {
+  check = setup("check", "12:00", "12:03", if each(true, false) { ["a", "b"] } else { ["b", "a"] })
+  expect costs_after(it => {
+    it.sessions = [session("a", "ada", "11:00", "12:00"), session("b", "bo", "10:00", "11:00")]
+    it.shared_time = [check]
+  }) == ["a: a 60 600.00, check 1 2.00", "b: b 60 600.00, check 2 4.00"]
+
+  expect costs_after(it => {
+    it.rate_tables.push(RateTable { ..rates(), beamline: "south" })
+    it.sessions[0] = Session { ..session("a", "ada", "11:00", "12:00"), beamline: "south" }
+    it.shared_time = [check]
+  }) == ["a: a 60 600.00, check 2 4.00", "b: b 60 600.00, check 1 2.00"]
+}
+
+test "shares are listed by start and then id, whatever the order of the records" {
+  is_reversed = each(false, true)
+  expect costs_after(it => {
+    it.rate_tables.push(RateTable { ..rates(), beamline: "south" })
+    it.shared_time = [
+      setup("z", "07:00", "07:01", ["a"]),
+      setup("x", "08:00", "08:02", ["a"]),
+      SharedTime { ..setup("y", "08:00", "08:03", ["a"]), beamline: "south" },
+    ]
+
+    if is_reversed { it.shared_time.reverse() }
+  }) == ["a: a 120 1200.00, z 1 2.00, x 2 4.00, y 3 6.00", "b: b 60 600.00"]
+}
+
+test "a booking that ends at midnight is costed on the day that then starts" {
+  midnight = at("00:00") + 24h
+  expect costs_after(it => it.sessions[1].end = midnight)[1] == "b: b 780 7800.00, align 78 156.00"
+  expect costs_after(it => it.sessions[1].end = midnight + 1m).size == 1
+}
+
+test "a calibration is only shared out once it's over" {
+  check = SharedTime { ..setup("check", "23:30", "23:59", ["b"]), work: :calibration }
+  expect costs_after(it => it.shared_time = [SharedTime { ..check, end: check.end + 1m }])[1]
+    == "b: b 60 600.00, check 30 90.00"
+  expect costs_after(it => it.shared_time = [SharedTime { ..check, end: check.end + 2m }])[1]
+    == "b: b 60 600.00"
+}
+
 test "time that's still to come isn't costed, but its session keeps its share" {
   expect costs_after(it => {
     it.sessions[1].end += 24h
@@ -55,4 +97,10 @@ test "a cost that can't be worked out is refused" {
   expect costs_after(
     it => it.rate_tables[0].beam = Money.units(Int.max_value())
   ) fails CostError.too_large("a")
+}
+
+test "a bill whose lines fit, but whose total doesn't, is refused" {
+  expect costs_after(it => {
+    it.rate_tables[0].beam = Money.units(Int.max_value() / 2)
+  }) fails CostError.too_large("a")
 }
