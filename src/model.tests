@@ -1,182 +1,204 @@
-// Plays generated histories through the library, and compares each team's balance with that of a
-// slow model. The model goes minute by minute, and calls none of the library's rules.
+// A slow model of the billing, written from NOTES.md. It goes minute by minute, and uses the
+// library's types but none of its rules.
 import time { Date }
-import ./billing { settle }
-import ./ledger { Ledger }
-import ./records { Cause, Dataset, Fault, Money, Publication, Records, Session, SharedTime, Work }
-import ./samples { at, dataset, day, rates }
+import ./billing { Assessment, Statement }
+import ./bills { Bill, Line }
+import ./deadlines { Deadline }
+import ./documents { Document, Invoice, Refund, RefundReason }
+import ./promises { Withheld }
+import ./records { Dataset, Money, Records, Session, SharedTime, Work }
 
-type Index = Int where 0 <= it <= 2
-type Length = Int where 1 <= it <= 30
-type Offset = Int where 0 <= it <= 150
-type Cents = Int where 0 <= it <= 99_999
-
-type Step =
-  | wait(Length)
-  | publish(session: Index, dataset: Bool)
-  | keep_private(session: Index, dataset: Bool)
-  | extend(session: Index, dataset: Bool)
-  | log_fault(Cause, beamline: Index, start: Offset, Length)
-  | change_rate(south: Bool, Work, Cents)
-  | change_length(session: Index, Length)
-  | stop_sharing(calibration: Bool, session: Index)
-
-const teams = ["ada", "bo", "ada"]
-
-fn minute(offset: Int) -> Moment { at("09:00") + 1m * offset }
-
-fn after(date: Date, days: Int) -> Date { date.plus_days(days) else panic("that's a near date") }
-
-// A setup, three sessions and a calibration, each in its own half hour.
-fn starting_records() -> Records {
-  sessions = List.filled_by(3, i => Session {
-    id: "s{i}",
-    team: teams[i],
-    beamline: if i == 2 { "south" } else { "north" },
-    start: minute(30 + 30 * i),
-    end: minute(50 + 30 * i),
-    datasets: [
-      Dataset { ..dataset("s{i}-0"), deadline: day("2026-03-04") },
-      Dataset { ..dataset("s{i}-1"), deadline: day("2026-03-20"), is_required: i != 1 },
-    ],
-  })
-
-  setup = SharedTime {
-    id: "setup",
-    work: :setup,
-    beamline: "north",
-    start: minute(1),
-    end: minute(30),
-    sessions: ["s2", "s0", "s1"],
-  }
-
-  calibration = SharedTime {
-    ..setup,
-    id: "check",
-    work: :calibration,
-    beamline: "south",
-    start: minute(120),
-    end: minute(145),
-  }
-
-  Records {
-    rate_tables: [rates(), records.RateTable { ..rates(), beamline: "south", beam: 333.33 }],
-    sessions,
-    shared_time: [setup, calibration],
-  }
+fn is_out(world: Records, dataset: Str, today: Date) -> Bool {
+  world.publications.any(it => it.published_on <= today and it.datasets.any(id => id == dataset))
 }
 
-fn apply(edit world: Records, edit today: Date, step: Step) {
-  match step {
-    :wait(days) => today = after(today, days)
-    :publish(i, second) => world.publications.push(Publication {
-      id: "paper {world.publications.size}",
-      published_on: after(today, i),
-      datasets: ["s{i}-{Int(second)}"],
+fn owed(world: Records, session: Session, today: Date) -> List<Dataset> {
+  session.datasets.filter(it => it.is_required and not is_out(world, it.id, today))
+}
+
+fn is_private(dataset: Dataset, today: Date) -> Bool {
+  dataset.kept_private_on is some(date) and date <= today
+}
+
+fn withheld(world: Records, session: Session, today: Date) -> List<Withheld> {
+  owed(world, session, today)
+    .filter(it => is_private(it, today) or it.deadline < today)
+    .map(it => Withheld {
+      dataset: it.id,
+      breach: if is_private(it, today) { :kept_private } else { :deadline_missed },
     })
-    :keep_private(i, second) =>
-      world.sessions[i].datasets[Int(second)].kept_private_on = after(today, i)
-    :extend(i, second) => world.sessions[i].datasets[Int(second)].deadline = after(today, 5)
-    :log_fault(cause, beamline, start, length) => world.faults.push(Fault {
-      cause,
-      beamline: if beamline == 2 { none } else if beamline == 1 { "south" } else { "north" },
-      start: minute(start),
-      end: minute(start + length),
-    })
-    :change_rate(south, :beam, cents) => world.rate_tables[Int(south)].beam = Money.units(cents)
-    :change_rate(south, :setup, cents) => world.rate_tables[Int(south)].setup = Money.units(cents)
-    :change_rate(south, :calibration, cents) =>
-      world.rate_tables[Int(south)].calibration = Money.units(cents)
-    :change_length(i, length) => world.sessions[i].end = world.sessions[i].start + 1m * length
-    :stop_sharing(calibration, i) => {
-      edit shared = world.shared_time[Int(calibration)]
-      if shared.sessions.size > 1 { shared.sessions = shared.sessions.filter(id => id != "s{i}") }
-    }
-  }
 }
 
-fn is_free(world: Records, session: Session, today: Date) -> Bool {
-  session.datasets.filter(it => it.is_required).all(it => {
-    is_out =
-      world.publications.any(paper => paper.published_on <= today and paper.datasets.has(it.id))
-    is_private = it.kept_private_on is some(date) and date <= today
-    is_out or (today <= it.deadline and not is_private)
-  })
+fn deadlines(world: Records, today: Date) -> List<Deadline> {
+  world.sessions
+    .flat_map(
+      session => owed(world, session, today)
+        .filter(it => today <= it.deadline and not is_private(it, today))
+        .map(it => Deadline {
+          date: it.deadline,
+          days_left: (it.deadline.start_of_day() - today.start_of_day()).seconds() / 86_400,
+          team: session.team,
+          session: session.id,
+          dataset: it.id,
+        })
+    )
+    .sorted_by(it => it.date)
 }
 
-fn working_minutes(world: Records, beamline: Str, start: Moment, end: Moment) -> Int {
-  var count = 0, now = start
+// Whether a booking's last minute was on an earlier day.
+fn has_ended(end: Moment, today: Date) -> Bool { time.date(end - 1m) < today }
+
+// Returns the line for a whole booking, as if one session paid for all of it.
+fn whole_line(
+  world: Records,
+  id: Str,
+  work: Work,
+  beamline: Str,
+  start: Moment,
+  end: Moment,
+) -> Line {
+  var booked = 0, lost = 0, now = start
   while now < end {
     is_down = world.faults.any(it => {
       it.cause == :facility
         and (it.beamline is none or it.beamline == beamline)
-        and it.start <= now < it.end
+        and max(it.start, now) < min(it.end, now + 1m)
     })
 
-    if not is_down { count += 1 }
+    booked += 1
+    if is_down { lost += 1 }
     now += 1m
   }
 
-  count
+  tables = world.rate_tables.sorted_by(it => it.from)
+  rates = tables.last_where(it => it.beamline == beamline and it.from <= start)
+    else panic("each beamline has rates from the start")
+  unpriced = Line {
+    booking: id,
+    work,
+    booked_minutes: booked,
+    lost_minutes: lost,
+    charged_minutes: 0,
+    hourly_rate: [rates.beam, rates.setup, rates.calibration][Int(work)],
+    amount: 0,
+  }
+
+  charging(unpriced, booked - lost)
+}
+
+fn charging(line: Line, minutes: Size) -> Line {
+  Line {
+    ..line,
+    charged_minutes: minutes,
+    amount: Money.units(minutes * line.hourly_rate.units / 60),
+  }
 }
 
 // Deals the minutes one at a time, each to the session that's furthest below its exact share.
-fn share_of(world: Records, shared: SharedTime, session: Session) -> Int {
+fn share_of(world: Records, shared: SharedTime, session: Session) -> Line {
+  whole = whole_line(world, shared.id, shared.work, shared.beamline, shared.start, shared.end)
   served = world.sessions.filter(it => shared.sessions.has(it.id))
-  position = served.find_where(it => it.id == session.id) else return 0
   weights = served.map(it => (it.end - it.start).seconds())
-  minutes = working_minutes(world, shared.beamline, shared.start, shared.end)
   var dealt = List.filled(served.size, 0)
-  for _ in 0..minutes {
-    shortfalls = List.filled_by(served.size, i => minutes * weights[i] - dealt[i] * weights.sum())
-    dealt[shortfalls.find(shortfalls.max() else 0) else panic("the largest is in the list")] += 1
+  for _ in 0..whole.charged_minutes {
+    turns = List.filled_by(
+      served.size,
+      i => (
+        dealt[i] * weights.sum() - whole.charged_minutes * weights[i],
+        served[i].start,
+        served[i].id,
+      ),
+    )
+
+    dealt[turns.find_min_by(turn => turn) else panic("some session is served")] += 1
   }
 
-  dealt[position]
+  charging(whole, dealt[served.find(session) else panic("this session is served")])
 }
 
-fn cents_due(world: Records, session: Session, today: Date) -> Int {
-  if is_free(world, session, today) { return 0 }
-  beam_rate = world.rate_tables[Int(session.beamline == "south")].beam
-  working_minutes(world, session.beamline, session.start, session.end) * beam_rate.units / 60
-    + share_of(world, world.shared_time[0], session) * world.rate_tables[0].setup.units / 60
-    + share_of(world, world.shared_time[1], session) * world.rate_tables[1].calibration.units / 60
-}
+fn bill_of(world: Records, session: Session, today: Date) -> Bill? {
+  if not has_ended(session.end, today) { return none }
+  var lines: List<Line> = [
+    whole_line(world, session.id, :beam, session.beamline, session.start, session.end),
+  ]
 
-fn reversed(world: Records) -> Records {
-  Records {
-    rate_tables: world.rate_tables.reversed(),
-    sessions: world.sessions.reversed(),
-    shared_time: world.shared_time.reversed()
-      .map(it => SharedTime { ..it, sessions: it.sessions.reversed() }),
-    faults: world.faults.reversed(),
-    publications: world.publications.reversed(),
+  for shared in world.shared_time.sorted_by(it => it.id[..]).sorted_by(it => it.start) {
+    if has_ended(shared.end, today) and shared.sessions.has(session.id) {
+      lines.push(share_of(world, shared, session))
+    }
   }
+
+  Bill.of(session.id, session.team, lines) else panic("the model's bills are small")
 }
 
-test "each team's balance matches the model's after every step" (
-  steps: List<Step>,
-  starts_late: Bool,
-) {
-  var world = starting_records(), ledger = Ledger.new(), balances = Map<Text, Int>()
-  var today = day(if starts_late { "2026-03-05" } else { "2026-03-03" })
-  for step in steps {
-    apply(edit world, edit today, step)
-    for document in settle(edit ledger, world, today).issued {
-      match document {
-        :invoice(it) => balances.get_or_insert(it.bill.team, 0) += it.bill.total.units
-        :refund(it) => balances.get_or_insert(it.bill.team, 0) -= it.bill.total.units
+// What a team should have been invoiced by now, less its refunds.
+pub fn cents_due(world: Records, team: Str, today: Date) -> Int {
+  world.sessions
+    .filter(it => it.team == team and not withheld(world, it, today).is_empty())
+    .filter_map(it => bill_of(world, it, today))
+    .sum(bill => bill.lines.sum(line => line.amount.units))
+}
+
+pub data Model { documents: List<Document> = [] }
+
+// Returns the session's invoice that no refund names.
+fn Model.unrefunded(self, session: Session) -> Invoice? {
+  for document in @documents {
+    if document is :invoice(it) and it.bill.session == session.id {
+      if not @documents.any(other => other is :refund(refund) and refund.invoice == it.number) {
+        return it
       }
     }
-
-    for team in ["ada", "bo"] {
-      due = world.sessions.filter(it => it.team == team).sum(it => cents_due(world, it, today))
-      expect (balances.get(team) else 0) == due
-    }
-
-    // Running it again issues nothing, even with the records in another order.
-    expect settle(edit ledger, reversed(world), today).issued == []
   }
 
-  expect Ledger.from_json(ledger.to_json()).documents == ledger.documents
+  none
+}
+
+fn Model.settle_session(edit self, world: Records, session: Session, today: Date) -> Assessment {
+  breaches = withheld(world, session, today)
+  cost = bill_of(world, session, today)
+  is_free = breaches.is_empty()
+
+  if @unrefunded(session) is some(it) and (is_free or cost != it.bill) {
+    reason: RefundReason = if not is_free {
+      :corrected
+    } else if it.withheld.any(named => is_out(world, named.dataset, today)) {
+      :published
+    } else {
+      :waived
+    }
+
+    number = @documents.size + 1
+    @documents.push(:refund(Refund {
+      number,
+      date: today,
+      invoice: it.number,
+      reason,
+      bill: it.bill,
+    }))
+  }
+
+  if not is_free and @unrefunded(session) is none and cost is some(bill) and bill.total != 0 {
+    number = @documents.size + 1
+    @documents.push(:invoice(Invoice { number, date: today, withheld: breaches, bill }))
+  }
+
+  Assessment {
+    session: session.id,
+    team: session.team,
+    verdict: if cost is none { :not_over } else if is_free { :free } else { :chargeable },
+    withheld: breaches,
+    full_cost: cost?.total,
+  }
+}
+
+pub fn Model.settle(edit self, world: Records, today: Date) -> Statement {
+  first_new = @documents.size
+  sessions = world.sessions.map(session => @settle_session(world, session, today))
+  Statement {
+    date: today,
+    sessions,
+    issued: copy @documents[first_new..],
+    deadlines: deadlines(world, today),
+  }
 }
