@@ -1,120 +1,212 @@
 // Plays generated histories through the library, and compares every statement with the model's.
+import random { Rng }
 import time { Date }
 import ./billing { settle }
 import ./ledger { Ledger }
 import ./model { Model, cents_due }
-import ./records { Cause, Dataset, Fault, Money, Publication, Records, Session, SharedTime, Work }
-import ./samples { at, dataset, day, rates }
+import ./records {
+  Amount, Dataset, Fault, Money, Name, Publication, RateTable, Records, Session, SharedTime,
+}
+import ./samples { day }
 
-type Index = Int where 0 <= it <= 2
-type Length = Int where 1 <= it <= 30
-type Offset = Int where 0 <= it <= 150
-type Cents = Int where 0 <= it <= 99_999
+const teams = ["ada", "bo", "cy"]
+const beamlines = ["north", "south"]
 
-type Step =
-  | wait(Length)
-  | publish(session: Index, dataset: Bool)
-  | keep_private(session: Index, dataset: Bool)
-  | extend(session: Index, dataset: Bool)
-  | log_fault(Cause, beamline: Index, start: Offset, Length)
-  | change_rate(south: Bool, Work, Cents)
-  | change_length(session: Index, Length)
-  | stop_sharing(calibration: Bool, session: Index)
-
-const teams = ["ada", "bo", "ada"]
-
-fn minute(offset: Int) -> Moment { at("09:00") + 1m * offset }
+fn pick<T: Copy>(edit rng: Rng, items: [T]) -> T {
+  rng.choice(items) else panic("there's a choice")
+}
 
 fn after(date: Date, days: Int) -> Date { date.plus_days(days) else panic("that's a near date") }
 
-// A setup, three sessions and a calibration, each in its own half hour.
-fn starting_records() -> Records {
-  sessions = List.filled_by(3, i => Session {
-    id: "s{i}",
-    team: teams[i],
-    beamline: if i == 2 { "south" } else { "north" },
-    start: minute(30 + 30 * i),
-    end: minute(50 + 30 * i),
-    datasets: [
-      Dataset { ..dataset("s{i}-0"), deadline: day("2026-03-04") },
-      Dataset { ..dataset("s{i}-1"), deadline: day("2026-03-20"), is_required: i != 1 },
-    ],
+fn first_day() -> Date { day("2026-03-02") }
+
+// Bookings go in slots of 20 minutes around three midnights, so that they often start together, end
+// at midnight or, in the second night, run over it.
+fn slot_starts() -> List<Moment> {
+  List.filled_by(12, i => {
+    night = i / 4
+    after(first_day(), night + 1).start_of_day() + 20m * (i % 4 - 2) + 10m * Int(night == 1)
   })
+}
 
-  setup = SharedTime {
-    id: "setup",
-    work: :setup,
-    beamline: "north",
-    start: minute(1),
-    end: minute(30),
-    sessions: ["s2", "s0", "s1"],
-  }
+// Returns a time in or near a slot, which is often at its very start or a second from that.
+fn draw_moment(edit rng: Rng) -> Moment {
+  seconds = pick(edit rng, [0, 0, 1, -1, 60 * rng.below(20), rng.below(1200)])
+  pick(edit rng, slot_starts()) + 1s * seconds
+}
 
-  calibration = SharedTime {
-    ..setup,
-    id: "check",
-    work: :calibration,
-    beamline: "south",
-    start: minute(120),
-    end: minute(145),
-  }
+// Equal lengths are common, since the odd minutes of shared time then depend on a tie.
+fn draw_length(edit rng: Rng) -> Duration { 1m * pick(edit rng, [20, 20, 10, rng.between(1, 20)]) }
 
-  Records {
-    rate_tables: [rates(), records.RateTable { ..rates(), beamline: "south", beam: 333.33 }],
-    sessions,
-    shared_time: [setup, calibration],
+fn draw_rate(edit rng: Rng) -> Amount {
+  Money.units(pick(edit rng, [0, 1, 60_000, rng.below(99_999), rng.below(99_999)]))
+}
+
+fn draw_rates(edit rng: Rng, beamline: Str, from: Moment) -> RateTable {
+  RateTable {
+    beamline,
+    from,
+    beam: draw_rate(edit rng),
+    setup: draw_rate(edit rng),
+    calibration: draw_rate(edit rng),
   }
 }
 
-fn apply(edit world: Records, edit today: Date, step: Step) {
+// Returns a beamline and a start that nothing is booked for, or none if the one it tried is taken.
+fn draw_slot(edit rng: Rng, world: Records) -> (Name, Moment)? {
+  beamline: Name = pick(edit rng, beamlines)
+  start = pick(edit rng, slot_starts())
+  if world.sessions.any(it => it.beamline == beamline and it.start == start) { return none }
+  if world.shared_time.any(it => it.beamline == beamline and it.start == start) { return none }
+  (beamline, start)
+}
+
+// An id starts with a random digit, so ids sort in neither the records' order nor that of time.
+fn draw_id(edit rng: Rng, world: Records) -> Name {
+  "{rng.below(10)}-{world.sessions.size + world.shared_time.size}"
+}
+
+fn draw_served(edit rng: Rng, world: Records) -> records.SessionIds {
+  rng.sample(world.sessions.map(it => it.id), rng.between(1, world.sessions.size))
+}
+
+// Returns a day that's late enough to be any dataset's deadline or publication, and is often today.
+fn draw_day(edit rng: Rng, today: Date) -> Date {
+  max(after(today, rng.between(-1, 2)), after(first_day(), 2))
+}
+
+fn book_session(edit rng: Rng, edit world: Records, today: Date) {
+  (beamline, start) = draw_slot(edit rng, world) else return
+  id = draw_id(edit rng, world)
+  datasets = List.filled_by(pick(edit rng, [0, 1, 1, 2, 2, 3]), i => Dataset {
+    id: "{id}/{i}",
+    deadline: draw_day(edit rng, today),
+    is_required: rng.chance(0.9),
+    kept_private_on: if rng.chance(0.4) { after(today, rng.between(-1, 3)) } else { none },
+  })
+
+  end = start + draw_length(edit rng)
+  world.sessions.push(Session { id, team: pick(edit rng, teams), beamline, start, end, datasets })
+}
+
+fn book_shared_time(edit rng: Rng, edit world: Records) {
+  (beamline, start) = draw_slot(edit rng, world) else return
+  world.shared_time.push(SharedTime {
+    id: draw_id(edit rng, world),
+    work: if rng.chance(0.5) { :setup } else { :calibration },
+    beamline,
+    start,
+    end: start + draw_length(edit rng),
+    sessions: draw_served(edit rng, world),
+  })
+}
+
+type Step =
+  | wait_a_day
+  | wait_a_while
+  | book_session
+  | book_shared_time
+  | log_fault
+  | set_rates
+  | publish
+  | retract
+  | keep_private
+  | extend
+  | toggle_required
+  | change_length
+  | change_team
+  | move_session
+  | change_sharing
+
+// Makes a change that leaves the records valid. They have to have a session already.
+fn apply(edit rng: Rng, edit world: Records, edit today: Date, step: Step) {
+  at = rng.below(world.sessions.size)
+  dataset = rng.below(3)
+  has_dataset = dataset < world.sessions[at].datasets.size
   match step {
-    :wait(days) => today = after(today, days)
-    :publish(i, second) => world.publications.push(Publication {
-      id: "paper {world.publications.size}",
-      published_on: after(today, i),
-      datasets: ["s{i}-{Int(second)}"],
+    :wait_a_day => today = after(today, 1)
+    :wait_a_while => today = after(today, rng.between(2, 30))
+    :book_session => book_session(edit rng, edit world, today)
+    :book_shared_time => book_shared_time(edit rng, edit world)
+    :log_fault => {
+      start = draw_moment(edit rng)
+      world.faults.push(Fault {
+        cause: if rng.chance(0.75) { :facility } else { :team },
+        beamline: if rng.chance(0.3) { none } else { pick(edit rng, beamlines) },
+        start,
+        end: start + 1s * pick(edit rng, [1, 60 * rng.between(1, 30), rng.between(1, 1800)]),
+      })
+    }
+    :set_rates => {
+      from = if rng.chance(0.3) { first_day().start_of_day() } else { draw_moment(edit rng) }
+      rates = draw_rates(edit rng, pick(edit rng, beamlines), from)
+      world.rate_tables.retain(it => it.beamline != rates.beamline or it.from != from)
+      world.rate_tables.push(rates)
+    }
+    :publish => world.publications.push(Publication {
+      id: "paper {rng.next()}",
+      published_on: draw_day(edit rng, today),
+      datasets: world.sessions
+        .flat_map(it => it.datasets.map(each => each.id))
+        .filter(_ => rng.chance(0.3)),
     })
-    :keep_private(i, second) =>
-      world.sessions[i].datasets[Int(second)].kept_private_on = after(today, i)
-    :extend(i, second) => world.sessions[i].datasets[Int(second)].deadline = after(today, 5)
-    :log_fault(cause, beamline, start, length) => world.faults.push(Fault {
-      cause,
-      beamline: if beamline == 2 { none } else if beamline == 1 { "south" } else { "north" },
-      start: minute(start),
-      end: minute(start + length),
-    })
-    :change_rate(south, :beam, cents) => world.rate_tables[Int(south)].beam = Money.units(cents)
-    :change_rate(south, :setup, cents) => world.rate_tables[Int(south)].setup = Money.units(cents)
-    :change_rate(south, :calibration, cents) =>
-      world.rate_tables[Int(south)].calibration = Money.units(cents)
-    :change_length(i, length) => world.sessions[i].end = world.sessions[i].start + 1m * length
-    :stop_sharing(calibration, i) => {
-      edit shared = world.shared_time[Int(calibration)]
-      if shared.sessions.size > 1 { shared.sessions = shared.sessions.filter(id => id != "s{i}") }
+    :retract => _ = world.publications.pop()
+    :keep_private => if has_dataset {
+      world.sessions[at].datasets[dataset].kept_private_on = if rng.chance(0.7) {
+        draw_day(edit rng, today)
+      } else {
+        none
+      }
+    }
+    :extend => for edit it in world.sessions[at].datasets {
+      it.deadline = draw_day(edit rng, after(today, 1))
+    }
+    :toggle_required => if has_dataset {
+      edit it = world.sessions[at].datasets[dataset]
+      it.is_required = not it.is_required
+    }
+    :change_length => world.sessions[at].end = world.sessions[at].start + draw_length(edit rng)
+    :change_team => world.sessions[at].team = pick(edit rng, teams)
+    :move_session => if draw_slot(edit rng, world) is some((beamline, start)) {
+      world.sessions[at] = Session { ..world.sessions[at], beamline, start, end: start + 20m }
+    }
+    :change_sharing => if not world.shared_time.is_empty() {
+      served = draw_served(edit rng, world)
+      world.shared_time[rng.below(world.shared_time.size)].sessions = served
     }
   }
 }
 
-fn reversed(world: Records) -> Records {
-  Records {
-    rate_tables: world.rate_tables.reversed(),
-    sessions: world.sessions.reversed(),
-    shared_time: world.shared_time.reversed()
-      .map(it => SharedTime { ..it, sessions: it.sessions.reversed() }),
-    faults: world.faults.reversed(),
-    publications: world.publications.reversed(),
+fn draw_records(edit rng: Rng, edit today: Date) -> Records {
+  var world = Records {
+    rate_tables: beamlines.map(name => draw_rates(edit rng, name, first_day().start_of_day())),
   }
+
+  for _ in 0..rng.between(1, 6) { book_session(edit rng, edit world, today) }
+  for step in [Step.book_shared_time, :log_fault, :set_rates] {
+    for _ in 0..rng.below(6) { apply(edit rng, edit world, edit today, step) }
+  }
+
+  world
 }
 
-test "each statement and each team's balance match the model's after every step" (
-  steps: List<Step>,
-  starts_late: Bool,
-) {
-  var world = starting_records(), ledger = Ledger.new(), model = Model {}
+fn shuffled(edit rng: Rng, take world: Records) -> Records {
+  rng.shuffle(edit world.rate_tables)
+  rng.shuffle(edit world.sessions)
+  rng.shuffle(edit world.shared_time)
+  rng.shuffle(edit world.faults)
+  rng.shuffle(edit world.publications)
+  for edit it in world.sessions { rng.shuffle(edit it.datasets) }
+  for edit it in world.shared_time { it.sessions = rng.sample(it.sessions, it.sessions.size) }
+  world
+}
+
+fn play(edit rng: Rng, steps: [Step]) {
+  var today = after(first_day(), rng.below(4))
+  var world = draw_records(edit rng, edit today), ledger = Ledger.new(), model = Model {}
   var balances = Map<Text, Int>()
-  var today = day(if starts_late { "2026-03-05" } else { "2026-03-03" })
   for step in steps {
-    apply(edit world, edit today, step)
+    apply(edit rng, edit world, edit today, step)
     statement = settle(edit ledger, world, today)
     expect statement == model.settle(world, today)
 
@@ -125,13 +217,28 @@ test "each statement and each team's balance match the model's after every step"
       }
     }
 
-    for team in ["ada", "bo"] {
+    for team in teams {
       expect (balances.get(team) else 0) == cents_due(world, team, today)
     }
 
     // Running it again issues nothing, even with the records in another order.
-    expect settle(edit ledger, reversed(world), today).issued == []
+    expect settle(edit ledger, shuffled(edit rng, world), today).issued == []
   }
 
-  expect Ledger.from_json(ledger.to_json()).documents == ledger.documents
+  expect Ledger.from_json(ledger.to_json()) == ledger
+}
+
+test "each statement and each team's balance match the model's after every step" (
+  seed: u64,
+  steps: List<Step>,
+) {
+  var rng = random.new(seed)
+  play(edit rng, steps)
+}
+
+// Generated lists of steps tend to be short, and a refund takes several.
+test "they match through long histories too" {
+  var rng = random.new(each(0..50))
+  steps = List.filled_by(30, _ => pick(edit rng, Step.all))
+  play(edit rng, steps)
 }
