@@ -1,10 +1,11 @@
 // The full cost of each session, whether or not its team has to pay it.
 import time { Date }
+import ./bill_rules { describes, has_ended, is_bill_for, is_priced }
 import ./bills { Bill, Line }
-import ./faults { count_down, minutes_down }
+import ./faults { minutes_down }
 import ./periods { Period }
 import ./rates { hourly_rate, price, table_in_force }
-import ./records { Name, Records, Session, SharedTime, Work }
+import ./records { BookedTime, Name, Records, Session, SharedTime, Work }
 import ./shares
 
 pub type CostError = no_rate(booking: Name) | too_large(booking: Name)
@@ -19,15 +20,10 @@ pub CostError is Shown {
 }
 
 // Time is only billed once it has been spent, and a day may be settled at its very start.
-pub fn is_over(end: Moment, day: Date) -> Bool { end <= day.start_of_day() }
+pub fn is_over(end: Moment, day: Date) -> Bool {
+  claim result == has_ended(end, day)
 
-// The bill goes to the session's team, and starts with the beam time that wasn't lost.
-pub spec fn is_bill_for(bill: Bill, session: Session, records: Records) -> Bool {
-  bill.session == session.id
-    and bill.team == session.team
-    and bill.lines.size > 0
-    and bill.lines[0].charged_minutes
-      == session.period().minutes() - count_down(records.faults, session.beamline, session.period())
+  end <= day.start_of_day()
 }
 
 // Returns a bill for each session that's over by `day`, under its id. The records have to be valid.
@@ -36,7 +32,7 @@ pub fn full_costs(records: Records, day: Date) -> Map<Name, Bill> {
 
   claim if succeeds {
     every session in records.sessions {
-      result.has(session.id) == is_over(session.end, day)
+      result.has(session.id) == has_ended(session.end, day)
         and (if result.get(session.id) is some(bill) { is_bill_for(bill, session, records) })
     }
   }
@@ -45,7 +41,10 @@ pub fn full_costs(records: Records, day: Date) -> Map<Name, Bill> {
   var costs = Map<Name, Bill>()
   for at, session in records.sessions {
     invariant every later in records.sessions[at..] { not costs.has(later.id) }
-    invariant every done in records.sessions[..at] { costs.has(done.id) == is_over(done.end, day) }
+    invariant every done in records.sessions[..at] {
+      costs.has(done.id) == has_ended(done.end, day)
+    }
+
     invariant every done in records.sessions[..at] {
       if costs.get(done.id) is some(bill) { is_bill_for(bill, done, records) }
     }
@@ -85,19 +84,20 @@ fn cost_of(
   booking: Name,
   work: Work,
   beamline: Name,
-  start: Moment,
-  end: Moment,
+  start: BookedTime,
+  end: BookedTime,
 ) -> Line {
   require start < end
 
-  spec booked = Period.covering(start, end)
   claim if succeeds {
-    result.charged_minutes == booked.minutes() - count_down(records.faults, beamline, booked)
+    describes(result, records, booking, work, beamline, start, end)
   }
 
   claim if succeeds {
-    result.amount.units * 60 <= result.charged_minutes * result.hourly_rate.units
+    result.charged_minutes == result.booked_minutes - result.lost_minutes
   }
+
+  claim if succeeds { is_priced(result) }
 
   rates = table_in_force(records.rate_tables, beamline, start) else fail CostError.no_rate(booking)
   per_hour = hourly_rate(rates, work)

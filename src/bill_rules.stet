@@ -1,0 +1,82 @@
+// What a right bill is, for the claims on costs and billing. It's written in terms of the records,
+// and calls none of the code that it judges, so that one slip can't change both.
+import time { Date }
+import ./bills { Bill, Line }
+import ./faults { is_down }
+import ./records { Amount, Name, RateTable, Records, Session, Work }
+
+// Whether it ended before `day`, or just as that began.
+pub spec fn has_ended(end: Moment, day: Date) -> Bool { end <= day.start_of_day() }
+
+pub spec fn minute_of(moment: Moment) -> Int { moment.micros().floor_div(60_000_000) }
+
+pub spec fn minutes_between(start: Moment, end: Moment) -> Int { minute_of(end) - minute_of(start) }
+
+// The minutes that a fault of the facility's touched.
+pub spec fn minutes_lost(records: Records, beamline: Name, start: Moment, end: Moment) -> Int {
+  range_list(minute_of(start), minute_of(end))
+    .count(minute => is_down(records.faults, beamline, minute))
+}
+
+pub spec fn rate_for(rates: RateTable, work: Work) -> Amount {
+  match work {
+    :beam => rates.beam
+    :setup => rates.setup
+    :calibration => rates.calibration
+  }
+}
+
+// Whether this is the rate for the work in the beamline's latest table that had started.
+pub spec fn is_rate_at(
+  rate: Amount,
+  records: Records,
+  work: Work,
+  beamline: Name,
+  at: Moment,
+) -> Bool {
+  any rates in records.rate_tables {
+    rates.beamline == beamline
+      and rates.from <= at
+      and rate == rate_for(rates, work)
+      and records.rate_tables.all(other => {
+        other.beamline != beamline or other.from <= rates.from or at < other.from
+      })
+  }
+}
+
+// The amount is the charged minutes at the line's rate, rounded down to the cent.
+pub spec fn is_priced(line: Line) -> Bool {
+  0 <= line.charged_minutes * line.hourly_rate.units - line.amount.units * 60 < 60
+}
+
+// Whether the line has this booking's id, work, minutes and rate. It may be for just a share.
+pub spec fn describes(
+  line: Line,
+  records: Records,
+  booking: Name,
+  work: Work,
+  beamline: Name,
+  start: Moment,
+  end: Moment,
+) -> Bool {
+  line.booking == booking
+    and line.work == work
+    and line.booked_minutes == minutes_between(start, end)
+    and line.lost_minutes == minutes_lost(records, beamline, start, end)
+    and is_rate_at(line.hourly_rate, records, work, beamline, start)
+}
+
+// The line charges for all of the session's own minutes that weren't lost.
+pub spec fn is_beam_line(line: Line, session: Session, records: Records) -> Bool {
+  describes(line, records, session.id, :beam, session.beamline, session.start, session.end)
+    and line.charged_minutes == line.booked_minutes - line.lost_minutes
+    and is_priced(line)
+}
+
+// The bill goes to the session's team, and starts with its beam time.
+pub spec fn is_bill_for(bill: Bill, session: Session, records: Records) -> Bool {
+  bill.session == session.id
+    and bill.team == session.team
+    and bill.lines.size > 0
+    and is_beam_line(bill.lines[0], session, records)
+}
