@@ -1,7 +1,11 @@
 // Refuses records that contradict themselves, where billing from them would be a guess.
 import time { Date }
-import ./periods { Period }
-import ./records { Name, Records, Session }
+import ./periods { Period, micros_per_minute }
+import ./record_rules {
+  datasets_in, has_no_overlap, has_sound_beamlines, has_sound_datasets, has_sound_publications,
+  has_unique_booking_ids, is_consistent, is_taken_by, lists_sessions_once, slots_in,
+}
+import ./records { Dataset, Name, Records, Session }
 
 pub type Problem =
   | repeated_id(Name)
@@ -37,19 +41,33 @@ pub Problem is Shown {
 }
 
 pub fn validate(records: Records) fails Problem {
-  claim if succeeds { records.sessions.all_distinct(session => session.id) }
-  claim if succeeds { are_all_apart(bookings_in(records)) }
+  claim succeeds == is_consistent(records)
 
-  bookings = bookings_in(records)
-  if first_repeat(bookings.map(booking => booking.id)) is some(id) { fail :repeated_id(id) }
-  if find_overlap(bookings) is some((first, second)) { fail :double_booked(first.id, second.id) }
-
+  validate_bookings(records)
   validate_shared_time(records)
   validate_datasets(records)
   validate_beamlines(records)
 }
 
+fn validate_bookings(records: Records) fails Problem {
+  claim succeeds == (has_unique_booking_ids(records) and has_no_overlap(records))
+
+  bookings = bookings_in(records)
+
+  prove every i, it in records.shared_time { bookings[records.sessions.size + i].id == it.id }
+  prove every i, slot in slots_in(records) {
+    bookings[i].beamline == slot.beamline
+      and bookings[i].period.start * micros_per_minute == slot.start.micros()
+      and bookings[i].period.end * micros_per_minute == slot.end.micros()
+  }
+
+  if first_repeat(bookings.map(booking => booking.id)) is some(id) { fail :repeated_id(id) }
+  if find_overlap(bookings) is some((first, second)) { fail :double_booked(first.id, second.id) }
+}
+
 fn validate_shared_time(records: Records) fails Problem {
+  claim succeeds == every shared in records.shared_time { lists_sessions_once(shared, records) }
+
   session_ids = Set.of(records.sessions.map(session => session.id))
   for shared in records.shared_time {
     if first_repeat(shared.sessions) is some(id) { fail :session_listed_twice(shared.id, id) }
@@ -60,15 +78,9 @@ fn validate_shared_time(records: Records) fails Problem {
 }
 
 fn validate_datasets(records: Records) fails Problem {
-  var taken_at = Map<Name, Moment>()
-  for session in records.sessions {
-    for dataset in session.datasets {
-      if taken_at.has(dataset.id) { fail :repeated_dataset(dataset.id) }
-      if is_over_by(dataset.deadline, session.start) { fail :deadline_too_early(dataset.id) }
-      taken_at[dataset.id] = session.start
-    }
-  }
+  claim succeeds == (has_sound_datasets(records.sessions) and has_sound_publications(records))
 
+  taken_at = times_taken(records.sessions)
   if first_repeat(records.publications.map(publication => publication.id)) is some(id) {
     fail :repeated_publication(id)
   }
@@ -79,14 +91,58 @@ fn validate_datasets(records: Records) fails Problem {
       if is_over_by(publication.published_on, start) {
         fail :published_too_early(publication.id, id)
       }
+
+      // This step keeps the proof quick.
+      prove is_taken_by(publication.published_on, id, records.sessions)
     }
   }
+}
+
+// Returns the start of each dataset's session.
+fn times_taken(sessions: [Session]) -> Map<Name, Moment> fails Problem {
+  claim succeeds == has_sound_datasets(sessions)
+  claim if succeeds {
+    every session in sessions {
+      session.datasets.all(it => result.get(it.id) == session.start)
+    }
+  }
+
+  claim if succeeds {
+    every id, _ in result { sessions.any(it => it.datasets.any(each => each.id == id)) }
+  }
+
+  var taken_at = Map<Name, Moment>()
+  spec var seen = List<Dataset>()
+  for at, session in sessions {
+    invariant every id: Name { taken_at.has(id) == seen.any(it => it.id == id) }
+
+    for i, dataset in session.datasets {
+      invariant seen == datasets_in(sessions[..at]) + session.datasets[..i]
+      invariant seen.all_distinct(it => it.id)
+      invariant every done in sessions[..at] {
+        done.datasets.all(it => taken_at.get(it.id) == done.start)
+      }
+
+      invariant session.datasets[..i].all(it => taken_at.get(it.id) == session.start)
+
+      spec seen += [dataset]
+      prove datasets_in(sessions)
+        == datasets_in(sessions[..at]) + session.datasets + datasets_in(sessions[at + 1..])
+      if taken_at.has(dataset.id) { fail :repeated_dataset(dataset.id) }
+      if is_over_by(dataset.deadline, session.start) { fail :deadline_too_early(dataset.id) }
+      taken_at[dataset.id] = session.start
+    }
+  }
+
+  taken_at
 }
 
 // A date has no time zone, so this allows it a day more than UTC would.
 fn is_over_by(day: Date, moment: Moment) -> Bool { time.days_between(day, time.date(moment)) > 1 }
 
 fn validate_beamlines(records: Records) fails Problem {
+  claim succeeds == has_sound_beamlines(records)
+
   if first_repeat(records.rate_tables.map(rates => (rates.beamline, rates.from)))
       is some((beamline, _)) {
     fail :repeated_rate_table(beamline)
@@ -100,10 +156,13 @@ fn validate_beamlines(records: Records) fails Problem {
 }
 
 fn first_repeat<T: Key + Copy + Owned>(items: [T]) -> T? {
-  claim if result is none { items.all_distinct(item => item) }
+  claim (result is none) == items.all_distinct(item => item)
 
   var seen = Set<T>()
-  for item in items {
+  for at, item in items {
+    invariant every it: T { seen.has(it) == items[..at].has(it) }
+    invariant items[..at].all_distinct(it => it)
+
     if seen.has(item) { return item }
     seen.add(item)
   }
@@ -135,18 +194,18 @@ spec fn are_all_apart(bookings: [Booking]) -> Bool {
 
 // Two bookings of the same minute could each be billed for it.
 fn find_overlap(bookings: [Booking]) -> (Booking, Booking)? {
-  claim if result is none { are_all_apart(bookings) }
+  claim (result is none) == are_all_apart(bookings)
 
   in_order = bookings.sorted_by(booking => booking.period.start)
   var latest = Map<Name, Booking>()
   for at, booking in in_order {
     invariant are_all_apart(in_order[..at])
-    invariant every done in in_order[..at] {
-      latest.get(done.beamline) is some(last) and done.period.end <= last.period.end
+    invariant every beamline, last in latest {
+      last.beamline == beamline and in_order[..at].has(last)
     }
 
-    invariant every _, last in latest {
-      every next in in_order[at..] { last.period.start <= next.period.start }
+    invariant every done in in_order[..at] {
+      latest.get(done.beamline) is some(last) and done.period.end <= last.period.end
     }
 
     if latest.get(booking.beamline) is some(earlier) and earlier.period.overlaps(booking.period) {
