@@ -3,7 +3,7 @@
 import time { Date }
 import ./bills { Bill, Line }
 import ./faults { is_down }
-import ./records { Amount, Name, RateTable, Records, Session, Work }
+import ./records { Amount, Name, RateTable, Records, Session, SharedTime, Work }
 
 // Whether it ended before `day`, or just as that began.
 pub spec fn has_ended(end: Moment, day: Date) -> Bool { end <= day.start_of_day() }
@@ -73,10 +73,62 @@ pub spec fn is_beam_line(line: Line, session: Session, records: Records) -> Bool
     and is_priced(line)
 }
 
-// The bill goes to the session's team, and starts with its beam time.
-pub spec fn is_bill_for(bill: Bill, session: Session, records: Records) -> Bool {
+// The minutes of a setup or a calibration that no fault took.
+pub spec fn minutes_to_share(records: Records, shared: SharedTime) -> Int {
+  minutes_between(shared.start, shared.end)
+    - minutes_lost(records, shared.beamline, shared.start, shared.end)
+}
+
+pub spec fn minutes_booked_by(records: Records, id: Name) -> Int {
+  session = records.sessions.first_where(it => it.id == id) else return 0
+  minutes_between(session.start, session.end)
+}
+
+// Whether `share` is less than a minute from `part / whole` of `minutes`.
+pub spec fn is_fair(share: Int, minutes: Int, part: Int, whole: Int) -> Bool {
+  (share - 1) * whole < minutes * part < (share + 1) * whole
+}
+
+// The line charges for this session's part of the shared time, in proportion to its booked minutes.
+pub spec fn is_share(line: Line, shared: SharedTime, id: Name, records: Records) -> Bool {
+  describes(line, records, shared.id, shared.work, shared.beamline, shared.start, shared.end)
+    and is_priced(line)
+    and is_fair(
+      line.charged_minutes,
+      minutes_to_share(records, shared),
+      minutes_booked_by(records, id),
+      shared.sessions.sum(served => minutes_booked_by(records, served)),
+    )
+}
+
+pub spec fn has_served(shared: SharedTime, id: Name, day: Date) -> Bool {
+  shared.sessions.has(id) and has_ended(shared.end, day)
+}
+
+// There's one line for each of `shared_time` that has served the session, and no other line.
+pub spec fn are_shares(
+  lines: [Line],
+  shared_time: [SharedTime],
+  id: Name,
+  records: Records,
+  day: Date,
+) -> Bool {
+  lines.all_distinct(line => line.booking)
+    and (every line in lines {
+      any shared in shared_time {
+        has_served(shared, id, day) and is_share(line, shared, id, records)
+      }
+    })
+    and every shared in shared_time {
+      if has_served(shared, id, day) { lines.any(line => line.booking == shared.id) }
+    }
+}
+
+// The bill goes to the session's team, and has its beam time and then its shares.
+pub spec fn is_bill_for(bill: Bill, session: Session, records: Records, day: Date) -> Bool {
   bill.session == session.id
     and bill.team == session.team
     and bill.lines.size > 0
     and is_beam_line(bill.lines[0], session, records)
+    and are_shares(bill.lines[1..], records.shared_time, session.id, records, day)
 }

@@ -2,12 +2,14 @@
 // issues the difference. It reads no file and no clock.
 import json { Json }
 import time { Date }
+import ./bill_rules { has_ended, is_bill_for }
 import ./bills { Bill }
 import ./costs { full_costs }
 import ./deadlines { Deadline, approaching }
 import ./documents { Document, Invoice, Refund, RefundReason }
 import ./ledger { Ledger }
 import ./promises { Withheld, keeps_promise, published_by, withheld_datasets }
+import ./record_rules { is_session }
 import ./records { Amount, Name, Records, Session }
 import ./validation { validate }
 
@@ -74,6 +76,18 @@ pub fn settle(edit ledger: Ledger, records: Records, day: Date) -> Statement {
     }
   }
 
+  // Every open invoice has the right bill, for a session that's over and has broken its promise.
+  claim if succeeds {
+    every id, invoice in ledger.open_invoices {
+      any session in records.sessions {
+        session.id == id
+          and has_ended(session.end, day)
+          and not keeps_promise(session, published_by(records.publications, day), day)
+          and is_bill_for(invoice.bill, session, records, day)
+      }
+    }
+  }
+
   validate(records)
   check_ledger(ledger, records, day)
   costs = full_costs(records, day)
@@ -81,6 +95,8 @@ pub fn settle(edit ledger: Ledger, records: Records, day: Date) -> Statement {
 
   first_new = ledger.documents.size
   for session in records.sessions {
+    invariant every id, _ in ledger.open_invoices { is_session(records, id) }
+
     settle_session(edit ledger, session, costs.get(session.id), published, day)
   }
 
@@ -96,6 +112,10 @@ pub fn settle(edit ledger: Ledger, records: Records, day: Date) -> Statement {
 
 // Settling an earlier day, or from part of the records, would undo charges that are right.
 fn check_ledger(ledger: Ledger, records: Records, day: Date) fails LedgerMismatch {
+  claim succeeds
+    == ((if ledger.last_date() is some(last) { last <= day })
+      and every id, _ in ledger.open_invoices { is_session(records, id) })
+
   if ledger.last_date() is some(last) and day < last { fail :already_past(last) }
 
   ids = Set.of(records.sessions.map(session => session.id))

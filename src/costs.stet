@@ -1,10 +1,14 @@
 // The full cost of each session, whether or not its team has to pay it.
 import time { Date }
-import ./bill_rules { describes, has_ended, is_bill_for, is_priced }
+import ./bill_rules {
+  are_shares, describes, has_ended, is_bill_for, is_priced, is_share, minutes_booked_by,
+  minutes_to_share,
+}
 import ./bills { Bill, Line }
 import ./faults { minutes_down }
 import ./periods { Period }
 import ./rates { hourly_rate, price, table_in_force }
+import ./record_rules { can_be_apportioned, lists_sessions_once }
 import ./records { BookedTime, Name, Records, Session, SharedTime, Work }
 import ./shares
 
@@ -28,12 +32,12 @@ pub fn is_over(end: Moment, day: Date) -> Bool {
 
 // Returns a bill for each session that's over by `day`, under its id. The records have to be valid.
 pub fn full_costs(records: Records, day: Date) -> Map<Name, Bill> {
-  proved require records.sessions.all_distinct(session => session.id)
+  proved require can_be_apportioned(records)
 
   claim if succeeds {
     every session in records.sessions {
       result.has(session.id) == has_ended(session.end, day)
-        and (if result.get(session.id) is some(bill) { is_bill_for(bill, session, records) })
+        and (if result.get(session.id) is some(bill) { is_bill_for(bill, session, records, day) })
     }
   }
 
@@ -41,19 +45,13 @@ pub fn full_costs(records: Records, day: Date) -> Map<Name, Bill> {
   var costs = Map<Name, Bill>()
   for at, session in records.sessions {
     invariant every later in records.sessions[at..] { not costs.has(later.id) }
-    invariant every done in records.sessions[..at] {
-      costs.has(done.id) == has_ended(done.end, day)
-    }
-
-    invariant every done in records.sessions[..at] {
-      if costs.get(done.id) is some(bill) { is_bill_for(bill, done, records) }
-    }
 
     if not is_over(session.end, day) { continue }
     var lines: List<Line> = [
       cost_of(records, session.id, :beam, session.beamline, session.start, session.end),
     ]
     if shares_by_session.get(session.id) is some(its_shares) { lines.extend(its_shares) }
+    prove lines[1..] == lines_of(shares_by_session, session.id)
     costs[session.id] =
       Bill.of(session.id, session.team, lines) else fail CostError.too_large(session.id)
   }
@@ -61,21 +59,102 @@ pub fn full_costs(records: Records, day: Date) -> Map<Name, Bill> {
   costs
 }
 
+spec fn lines_of(shares_by_session: Map<Name, List<Line>>, id: Name) -> List<Line> {
+  shares_by_session.get(id) else []
+}
+
 // Every session takes its share, so one that stays free never adds to another's bill. The sorts
 // keep the order of the records from changing a bill, which would have it issued again.
 fn apportion(records: Records, day: Date) -> Map<Name, List<Line>> {
-  periods = Map.of(records.sessions, session => (session.id, session.period()))
-  var shares_by_session = Map<Name, List<Line>>()
-  for shared in records.shared_time.sorted_by(shared => (shared.start, shared.id[..])) {
-    if not is_over(shared.end, day) { continue }
-    served = shared.sessions.sorted_by(id => (periods[id].start, id[..]))
-    whole = cost_of(records, shared.id, shared.work, shared.beamline, shared.start, shared.end)
-    for i, share in shares.divide(whole, served.map(id => periods[id].minutes())) {
-      shares_by_session.get_or_insert(served[i], []).push(share)
+  proved require can_be_apportioned(records)
+
+  claim if succeeds {
+    every id: Name {
+      are_shares(lines_of(result, id), records.shared_time, id, records, day)
     }
   }
 
+  periods = periods_by_id(records)
+  in_order = records.shared_time.sorted_by(shared => (shared.start, shared.id[..]))
+  prove in_order.all_distinct(it => it.id)
+  var shares_by_session = Map<Name, List<Line>>()
+  for at, shared in in_order {
+    invariant every id: Name {
+      are_shares(lines_of(shares_by_session, id), in_order[..at], id, records, day)
+    }
+
+    if not is_over(shared.end, day) { continue }
+    served = shared.sessions.sorted_by(id => (periods[id].start, id[..]))
+    hand_out(edit shares_by_session, served, shares_of(records, shared, served, periods))
+  }
+
   shares_by_session
+}
+
+spec fn are_periods_of(periods: Map<Name, Period>, records: Records) -> Bool {
+  every session in records.sessions {
+    periods.get(session.id) is some(period)
+      and period.end - period.start == minutes_booked_by(records, session.id)
+  }
+}
+
+fn periods_by_id(records: Records) -> Map<Name, Period> {
+  proved require records.sessions.all_distinct(session => session.id)
+
+  claim are_periods_of(result, records)
+
+  Map.of(records.sessions, session => (session.id, session.period()))
+}
+
+// Returns a share for each of `served`, which are the shared time's sessions in some order.
+fn shares_of(
+  records: Records,
+  shared: SharedTime,
+  served: [Name],
+  periods: Map<Name, Period>,
+) -> List<Line> {
+  proved require lists_sessions_once(shared, records), is_permutation(served, shared.sessions)
+  proved require are_periods_of(periods, records)
+
+  claim if succeeds { result.size == served.size }
+  claim if succeeds {
+    every i, share in result { is_share(share, shared, served[i], records) }
+  }
+
+  claim if succeeds {
+    result.sum(share => share.charged_minutes) == minutes_to_share(records, shared)
+  }
+
+  whole = cost_of(records, shared.id, shared.work, shared.beamline, shared.start, shared.end)
+  weights = served.map(id => periods[id].minutes())
+  prove every i, id in served { weights[i] == minutes_booked_by(records, id) }
+  prove weights.sum() == served.sum(id => minutes_booked_by(records, id))
+  shares.divide(whole, weights)
+}
+
+fn hand_out(edit shares_by_session: Map<Name, List<Line>>, served: [Name], lines: [Line]) {
+  proved require served.all_distinct(id => id), lines.size == served.size
+
+  claim every i, id in served {
+    lines_of(shares_by_session, id) == lines_of(old shares_by_session, id) + [lines[i]]
+  }
+
+  claim every id: Name {
+    served.has(id) or lines_of(shares_by_session, id) == lines_of(old shares_by_session, id)
+  }
+
+  for at, line in lines {
+    invariant every i in 0..at {
+      lines_of(shares_by_session, served[i])
+        == lines_of(old shares_by_session, served[i]) + [lines[i]]
+    }
+
+    invariant every id: Name {
+      served[..at].has(id) or lines_of(shares_by_session, id) == lines_of(old shares_by_session, id)
+    }
+
+    shares_by_session.get_or_insert(served[at], []).push(line)
+  }
 }
 
 // Prices a whole booking, at the rate that's in force when it starts.

@@ -1,4 +1,5 @@
 // Divides a setup or a calibration among the sessions that it served.
+import ./bill_rules { is_fair, is_priced }
 import ./bills { Line }
 import ./rates { price }
 
@@ -13,11 +14,14 @@ pub fn divide(whole: Line, weights: [Int]) -> List<Line> {
   claim result.size == weights.size
   claim result.sum(share => share.charged_minutes) == whole.charged_minutes
 
-  // Each share is less than a minute from its exact proportion.
   claim every i, share in result {
-    (share.charged_minutes - 1) * weights.sum()
-      < whole.charged_minutes * weights[i]
-      < (share.charged_minutes + 1) * weights.sum()
+    is_fair(share.charged_minutes, whole.charged_minutes, weights[i], weights.sum())
+  }
+
+  // A share differs from the whole only in its minutes and their price.
+  claim every share in result {
+    is_priced(share)
+      and whole == Line { ..share, charged_minutes: whole.charged_minutes, amount: whole.amount }
   }
 
   // Together, the shares never cost more than the minutes do.
