@@ -132,3 +132,12 @@ pub spec fn is_bill_for(bill: Bill, session: Session, records: Records, day: Dat
     and is_beam_line(bill.lines[0], session, records)
     and are_shares(bill.lines[1..], records.shared_time, session.id, records, day)
 }
+
+// The minutes of one booking that some lines charge for.
+pub spec fn minutes_charged(lines: [Line], booking: Name) -> Int {
+  lines.sum(line => if line.booking == booking { Int(line.charged_minutes) } else { 0 })
+}
+
+pub spec fn minutes_on(bill: Bill?, booking: Name) -> Int {
+  if bill is some(it) { minutes_charged(it.lines, booking) } else { 0 }
+}

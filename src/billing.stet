@@ -1,16 +1,21 @@
 // The library's entry point. It compares what's due on a day with what the ledger has billed, and
 // issues the difference. It reads no file and no clock.
+part proofs/billing
+
 import json { Json }
 import time { Date }
-import ./bill_rules { has_ended, is_bill_for }
+import ./bill_rules {
+  has_ended, is_bill_for, minutes_between, minutes_charged, minutes_lost, minutes_on,
+  minutes_to_share,
+}
 import ./bills { Bill }
 import ./costs { full_costs }
 import ./deadlines { Deadline, approaching }
 import ./documents { Document, Invoice, Refund, RefundReason }
 import ./ledger { Ledger }
 import ./promises { Withheld, keeps_promise, published_by, withheld_datasets }
-import ./record_rules { is_session }
-import ./records { Amount, Name, Records, Session }
+import ./record_rules { can_be_apportioned, is_session }
+import ./records { Amount, Name, Records, Session, SharedTime }
 import ./validation { validate }
 
 pub data Statement {
@@ -59,6 +64,11 @@ pub spec fn is_settled(
   }
 }
 
+// The minutes of one booking that all of the open invoices charge for between them.
+pub spec fn minutes_invoiced(open: Map<Name, Invoice>, booking: Name) -> Int {
+  open.entry_list().sum(it => minutes_charged(it.value.bill.lines, booking))
+}
+
 // Adds the invoices and refunds that are due on `day` to the ledger. To see them without issuing
 // them, pass a copy of it.
 pub fn settle(edit ledger: Ledger, records: Records, day: Date) -> Statement {
@@ -88,6 +98,29 @@ pub fn settle(edit ledger: Ledger, records: Records, day: Date) -> Statement {
     }
   }
 
+  // No booking is invoiced for more minutes than it had, less those that faults took.
+  claim if succeeds {
+    every it in records.sessions {
+      minutes_invoiced(ledger.open_invoices, it.id)
+        <= minutes_between(it.start, it.end) - minutes_lost(records, it.beamline, it.start, it.end)
+    }
+  }
+
+  claim if succeeds {
+    every it in records.shared_time {
+      minutes_invoiced(ledger.open_invoices, it.id) <= minutes_to_share(records, it)
+    }
+  }
+
+  // No minute of shared time goes missing when all of its sessions are invoiced.
+  claim if succeeds {
+    every it in records.shared_time {
+      if has_ended(it.end, day) and it.sessions.all(id => ledger.open_invoices.has(id)) {
+        minutes_invoiced(ledger.open_invoices, it.id) == minutes_to_share(records, it)
+      }
+    }
+  }
+
   validate(records)
   check_ledger(ledger, records, day)
   costs = full_costs(records, day)
@@ -99,6 +132,8 @@ pub fn settle(edit ledger: Ledger, records: Records, day: Date) -> Statement {
 
     settle_session(edit ledger, session, costs.get(session.id), published, day)
   }
+
+  proof invoices_add_up(ledger.open_invoices, costs, records, day)
 
   Statement {
     date: day,

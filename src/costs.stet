@@ -1,8 +1,10 @@
 // The full cost of each session, whether or not its team has to pay it.
+part proofs/costs
+
 import time { Date }
 import ./bill_rules {
   are_shares, describes, has_ended, is_bill_for, is_priced, is_share, minutes_booked_by,
-  minutes_to_share,
+  minutes_charged, minutes_on, minutes_to_share,
 }
 import ./bills { Bill, Line }
 import ./faults { minutes_down }
@@ -41,10 +43,28 @@ pub fn full_costs(records: Records, day: Date) -> Map<Name, Bill> {
     }
   }
 
+  // The bills of the sessions that were served have all of the minutes between them, apart from
+  // the shares of sessions that aren't over.
+  claim if succeeds {
+    every shared in records.shared_time {
+      billed = shared.sessions.sum(id => minutes_on(result.get(id), shared.id))
+      billed <= minutes_to_share(records, shared)
+        and if has_ended(shared.end, day) and shared.sessions.all(id => result.has(id)) {
+          billed == minutes_to_share(records, shared)
+        }
+    }
+  }
+
   shares_by_session = apportion(records, day)
   var costs = Map<Name, Bill>()
   for at, session in records.sessions {
     invariant every later in records.sessions[at..] { not costs.has(later.id) }
+    invariant every id, bill in costs {
+      every shared in records.shared_time {
+        minutes_charged(bill.lines, shared.id)
+          == minutes_charged(lines_of(shares_by_session, id), shared.id)
+      }
+    }
 
     if not is_over(session.end, day) { continue }
     var lines: List<Line> = [
@@ -56,11 +76,23 @@ pub fn full_costs(records: Records, day: Date) -> Map<Name, Bill> {
       Bill.of(session.id, session.team, lines) else fail CostError.too_large(session.id)
   }
 
+  prove every shared in records.shared_time {
+    billed = shared.sessions.sum(id => minutes_on(costs.get(id), shared.id))
+    billed <= minutes_handed_out(shares_by_session, shared)
+      and if shared.sessions.all(id => costs.has(id)) {
+        billed == minutes_handed_out(shares_by_session, shared)
+      }
+  }
+
   costs
 }
 
 spec fn lines_of(shares_by_session: Map<Name, List<Line>>, id: Name) -> List<Line> {
   shares_by_session.get(id) else []
+}
+
+spec fn minutes_handed_out(shares_by_session: Map<Name, List<Line>>, shared: SharedTime) -> Int {
+  shared.sessions.sum(id => minutes_charged(lines_of(shares_by_session, id), shared.id))
 }
 
 // Every session takes its share, so one that stays free never adds to another's bill. The sorts
@@ -74,6 +106,13 @@ fn apportion(records: Records, day: Date) -> Map<Name, List<Line>> {
     }
   }
 
+  claim if succeeds {
+    every shared in records.shared_time {
+      minutes_handed_out(result, shared)
+        == if has_ended(shared.end, day) { minutes_to_share(records, shared) } else { 0 }
+    }
+  }
+
   periods = periods_by_id(records)
   in_order = records.shared_time.sorted_by(shared => (shared.start, shared.id[..]))
   prove in_order.all_distinct(it => it.id)
@@ -83,9 +122,17 @@ fn apportion(records: Records, day: Date) -> Map<Name, List<Line>> {
       are_shares(lines_of(shares_by_session, id), in_order[..at], id, records, day)
     }
 
+    invariant every i, it in in_order {
+      minutes_handed_out(shares_by_session, it)
+        == if i < at and has_ended(it.end, day) { minutes_to_share(records, it) } else { 0 }
+    }
+
     if not is_over(shared.end, day) { continue }
     served = shared.sessions.sorted_by(id => (periods[id].start, id[..]))
-    hand_out(edit shares_by_session, served, shares_of(records, shared, served, periods))
+    lines = shares_of(records, shared, served, periods)
+    spec before = shares_by_session
+    hand_out(edit shares_by_session, served, lines)
+    proof only_its_minutes_grow(before, shares_by_session, shared, served, lines)
   }
 
   shares_by_session
