@@ -18,6 +18,38 @@ pub type Ledger {
       == cents_open(@open_invoices.get(session), team)
   }
 
+  // Numbers have no gaps, and dates don't go back.
+  claim every i, document in @documents {
+    document.number() == i + 1 and (i == 0 or @documents[i - 1].date() <= document.date())
+  }
+
+  // A refund repeats the bill of the earlier invoice that it names, and nothing else refunds that.
+  claim every i, document in @documents {
+    if document is :refund(refund) {
+      invoice_numbered(@documents[..i], refund.invoice)?.bill == refund.bill
+        and not is_refunded(@documents[..i], refund.invoice)
+    }
+  }
+
+  // The open invoices are those that no refund names.
+  claim every _, open in @open_invoices {
+    invoice_numbered(@documents, open.number) == open and not is_refunded(@documents, open.number)
+  }
+
+  claim every document in @documents {
+    if document is :invoice(it) {
+      is_refunded(@documents, it.number) or @open_invoices.get(it.bill.session) == it
+    }
+  }
+
+spec fn invoice_numbered(documents: [Document], number: Int) -> Invoice? {
+  if documents.get(number - 1) is some(:invoice(invoice)) { invoice } else { none }
+}
+
+spec fn is_refunded(documents: [Document], number: Int) -> Bool {
+  any document in documents { document is :refund(refund) and refund.invoice == number }
+}
+
 pub spec fn cents_charged(document: Document, session: Name, team: Name) -> Int {
   match document {
     :invoice(it) => if it.bill.session == session and it.bill.team == team {
