@@ -13,7 +13,7 @@ import ./costs { full_costs }
 import ./deadlines { Deadline, approaching }
 import ./documents { Document, Invoice, Refund, RefundReason }
 import ./ledger { Ledger }
-import ./promises { Withheld, keeps_promise, published_by, withheld_datasets }
+import ./promises { Withheld, keeps_promise, names_breaches, published_by, withheld_datasets }
 import ./record_rules { can_be_apportioned, is_session }
 import ./records { Amount, Name, Records, Session, SharedTime }
 import ./validation { validate }
@@ -64,6 +64,40 @@ pub spec fn is_settled(
   }
 }
 
+pub spec fn are_all_settled(
+  open: Map<Name, Invoice>,
+  sessions: [Session],
+  costs: Map<Name, Bill>,
+  published: Set<Name>,
+  day: Date,
+) -> Bool {
+  every it in sessions {
+    is_settled(open.get(it.id), it, costs.get(it.id), published, day)
+  }
+}
+
+// The document is for this session, has the day's date, and gives the true reason. `open` is the
+// invoice that the session had before.
+pub spec fn is_explained(
+  document: Document,
+  open: Invoice?,
+  session: Session,
+  published: Set<Name>,
+  day: Date,
+) -> Bool {
+  is_free = keeps_promise(session, published, day)
+  document.date() == day and match document {
+    :invoice(it) => it.bill.session == session.id
+      and not is_free
+      and names_breaches(it.withheld, session, published, day)
+    :refund(it) => open is some(invoice) and it.invoice == invoice.number and match it.reason {
+      :published => is_free and invoice.withheld.any(named => published.has(named.dataset))
+      :waived => is_free and invoice.withheld.all(named => not published.has(named.dataset))
+      :corrected => not is_free
+    }
+  }
+}
+
 // The minutes of one booking that all of the open invoices charge for between them.
 pub spec fn minutes_invoiced(open: Map<Name, Invoice>, booking: Name) -> Int {
   open.entry_list().sum(it => minutes_charged(it.value.bill.lines, booking))
@@ -72,18 +106,18 @@ pub spec fn minutes_invoiced(open: Map<Name, Invoice>, booking: Name) -> Int {
 // Adds the invoices and refunds that are due on `day` to the ledger. To see them without issuing
 // them, pass a copy of it.
 pub fn settle(edit ledger: Ledger, records: Records, day: Date) -> Statement {
+  spec out = published_by(records.publications, day)
+  spec was_open = (old ledger).open_invoices
+
   claim if fails { identical(ledger, old ledger) }
   claim if succeeds { ledger.documents == old ledger.documents + result.issued }
   claim if succeeds {
-    every session in records.sessions {
-      is_settled(
-        ledger.open_invoices.get(session.id),
-        session,
-        full_costs(records, day).get(session.id),
-        published_by(records.publications, day),
-        day,
-      )
-    }
+    are_all_settled(ledger.open_invoices, records.sessions, full_costs(records, day), out, day)
+  }
+
+  claim if succeeds
+      and are_all_settled(was_open, records.sessions, full_costs(records, day), out, day) {
+    result.issued.is_empty()
   }
 
   // Every open invoice has the right bill, for a session that's over and has broken its promise.
@@ -92,7 +126,7 @@ pub fn settle(edit ledger: Ledger, records: Records, day: Date) -> Statement {
       any session in records.sessions {
         session.id == id
           and has_ended(session.end, day)
-          and not keeps_promise(session, published_by(records.publications, day), day)
+          and not keeps_promise(session, out, day)
           and is_bill_for(invoice.bill, session, records, day)
       }
     }
@@ -121,14 +155,35 @@ pub fn settle(edit ledger: Ledger, records: Records, day: Date) -> Statement {
     }
   }
 
+  claim if succeeds {
+    every document in result.issued {
+      any it in records.sessions { is_explained(document, was_open.get(it.id), it, out, day) }
+    }
+  }
+
   validate(records)
   check_ledger(ledger, records, day)
   costs = full_costs(records, day)
   published = published_by(records.publications, day)
 
   first_new = ledger.documents.size
-  for session in records.sessions {
+  for at, session in records.sessions {
     invariant every id, _ in ledger.open_invoices { is_session(records, id) }
+    invariant are_all_settled(ledger.open_invoices, records.sessions[..at], costs, published, day)
+    invariant every it in records.sessions[at..] {
+      ledger.open_invoices.get(it.id) == was_open.get(it.id)
+    }
+
+    invariant ledger.documents.size >= first_new
+    invariant every document in ledger.documents[first_new..] {
+      any it in records.sessions {
+        is_explained(document, was_open.get(it.id), it, published, day)
+      }
+    }
+
+    invariant if are_all_settled(was_open, records.sessions, costs, published, day) {
+      identical(ledger, old ledger)
+    }
 
     settle_session(edit ledger, session, costs.get(session.id), published, day)
   }
@@ -176,6 +231,10 @@ fn settle_session(
 
   claim ledger.documents.size >= (old ledger).documents.size
     and ledger.documents[..(old ledger).documents.size] == (old ledger).documents
+
+  claim every document in ledger.documents[(old ledger).documents.size..] {
+    is_explained(document, (old ledger).open_invoices.get(session.id), session, published, day)
+  }
 
   // Settling again issues nothing.
   claim if is_settled((old ledger).open_invoices.get(session.id), session, cost, published, day) {

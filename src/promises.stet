@@ -44,9 +44,40 @@ pub spec fn keeps_promise(session: Session, published: Set<Name>, day: Date) -> 
   }
 }
 
+// Whether the team has broken its promise for this dataset, and in this way.
+pub spec fn is_breach(breach: Breach, dataset: Dataset, published: Set<Name>, day: Date) -> Bool {
+  is_private = dataset.kept_private_on is some(on) and on <= day
+  dataset.is_required and not published.has(dataset.id) and match breach {
+    :kept_private => is_private
+    :deadline_missed => not is_private and dataset.deadline < day
+  }
+}
+
+// The list names each of the session's datasets that's withheld, with its breach, and no other.
+pub spec fn names_breaches(
+  withheld: [Withheld],
+  session: Session,
+  published: Set<Name>,
+  day: Date,
+) -> Bool {
+  (every it in withheld {
+    any dataset in session.datasets {
+      dataset.id == it.dataset and is_breach(it.breach, dataset, published, day)
+    }
+  })
+    and every dataset in session.datasets {
+      every breach: Breach {
+        if is_breach(breach, dataset, published, day) {
+          withheld.has(Withheld { dataset: dataset.id, breach })
+        }
+      }
+    }
+}
+
 // A session is free exactly when this is empty.
 pub fn withheld_datasets(session: Session, published: Set<Name>, day: Date) -> List<Withheld> {
   claim result.is_empty() == keeps_promise(session, published, day)
+  claim names_breaches(result, session, published, day)
 
   session.datasets.filter_map(dataset => {
     :withheld(breach) = status(dataset, published, day) else return none

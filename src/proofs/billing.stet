@@ -1,4 +1,5 @@
-// Why the minutes on the open invoices add up as those on the sessions' bills do.
+// Why the minutes on the open invoices add up as those on the sessions' bills do, and why a second
+// run issues nothing.
 part of billing
 
 // Each open invoice has the bill that `costs` has for its session, and that's the right one.
@@ -99,4 +100,12 @@ proof fn only_these_count(open: Map<Name, Invoice>, ids: [Name], booking: Name) 
       0
     }) == ids[..n].sum(id => minutes_open(open, id, booking))
   }
+}
+
+// Settling the same records on the same day again issues nothing. This is only here to be proved.
+fn settling_twice_issues_nothing(edit ledger: Ledger, records: Records, day: Date) -> Bool {
+  claim if succeeds { result }
+
+  _ = settle(edit ledger, records, day)
+  settle(edit ledger, records, day).issued.is_empty()
 }
