@@ -10,13 +10,13 @@ import ./bill_rules {
 }
 import ./bills { Bill }
 import ./costs { full_costs }
-import ./deadlines { Deadline, approaching }
+import ./deadlines { Deadline, approaching, are_approaching }
 import ./documents { Document, Invoice, Refund, RefundReason }
 import ./ledger { Ledger }
 import ./promises { Withheld, keeps_promise, names_breaches, published_by, withheld_datasets }
-import ./record_rules { can_be_apportioned, is_session }
+import ./record_rules { can_be_apportioned, is_consistent, is_session }
 import ./records { Amount, Name, Records, Session, SharedTime }
-import ./validation { validate }
+import ./validation { Problem, validate }
 
 pub data Statement {
   date: Date,
@@ -98,6 +98,30 @@ pub spec fn is_explained(
   }
 }
 
+pub spec fn is_assessment(
+  it: Assessment,
+  session: Session,
+  cost: Bill?,
+  published: Set<Name>,
+  day: Date,
+) -> Bool {
+  it.session == session.id
+    and it.team == session.team
+    and it.full_cost == cost?.total
+    and names_breaches(it.withheld, session, published, day)
+    and match it.verdict {
+      :not_over => not has_ended(session.end, day)
+      :free => has_ended(session.end, day) and keeps_promise(session, published, day)
+      :chargeable => has_ended(session.end, day) and not keeps_promise(session, published, day)
+    }
+}
+
+// The ledger has nothing from a later day, and no open invoice for a session that the records lack.
+pub spec fn can_continue(ledger: Ledger, records: Records, day: Date) -> Bool {
+  (if ledger.documents.last() is some(last) { last.date() <= day })
+    and every id, _ in ledger.open_invoices { is_session(records, id) }
+}
+
 // The minutes of one booking that all of the open invoices charge for between them.
 pub spec fn minutes_invoiced(open: Map<Name, Invoice>, booking: Name) -> Int {
   open.entry_list().sum(it => minutes_charged(it.value.bill.lines, booking))
@@ -109,6 +133,9 @@ pub fn settle(edit ledger: Ledger, records: Records, day: Date) -> Statement {
   spec out = published_by(records.publications, day)
   spec was_open = (old ledger).open_invoices
 
+  claim (fails Problem) == not is_consistent(records)
+  claim (fails LedgerMismatch)
+    == (is_consistent(records) and not can_continue(old ledger, records, day))
   claim if fails { identical(ledger, old ledger) }
   claim if succeeds { ledger.documents == old ledger.documents + result.issued }
   claim if succeeds {
@@ -161,6 +188,16 @@ pub fn settle(edit ledger: Ledger, records: Records, day: Date) -> Statement {
     }
   }
 
+  claim if succeeds {
+    are_approaching(result.deadlines, records.sessions, out, day)
+  }
+
+  claim if succeeds {
+    result.sessions.size == records.sessions.size and every i, it in records.sessions {
+      is_assessment(result.sessions[i], it, full_costs(records, day).get(it.id), out, day)
+    }
+  }
+
   validate(records)
   check_ledger(ledger, records, day)
   costs = full_costs(records, day)
@@ -202,9 +239,7 @@ pub fn settle(edit ledger: Ledger, records: Records, day: Date) -> Statement {
 
 // Settling an earlier day, or from part of the records, would undo charges that are right.
 fn check_ledger(ledger: Ledger, records: Records, day: Date) fails LedgerMismatch {
-  claim succeeds
-    == ((if ledger.last_date() is some(last) { last <= day })
-      and every id, _ in ledger.open_invoices { is_session(records, id) })
+  claim succeeds == can_continue(ledger, records, day)
 
   if ledger.last_date() is some(last) and day < last { fail :already_past(last) }
 
