@@ -86,6 +86,8 @@ fn render(take statement: Statement, within: Size?, is_json: Bool) -> Text {
 }
 
 fn init(options: Init) -> Text {
+  claim never uses files except [io.save_new]
+
   io.save_new(options.ledger.path(), Ledger.new().to_json()) catch e { fail file_failed(e) }
   "Started an empty ledger.\n"
 }
@@ -106,6 +108,10 @@ fn preview(records_path: Path, options: Preview) -> Text {
 
 // The ledger is saved before anything is printed, so no invoice goes out that it doesn't have.
 fn issue(records_path: Path, options: Issue) -> Text {
+  claim never uses Stdout
+  claim never uses files except [io.read, io.update]
+  claim if succeeds { io.update returned _ }
+
   day = options.on else today()
   if day > today() {
     fail refused("{day} hasn't come yet in UTC, so it can only be previewed")

@@ -6,6 +6,9 @@ import server/scenarios {
 
 const sample: [u8] = embed "../sample/records.json"
 
+// The first version of the program wrote this. Don't write it afresh to get a test to pass.
+const saved_ledger: [u8] = embed "../sample/ledger.json"
+
 fn with_tool(scene: fn()) {
   scenarios.run(main, autostart: false, files: [("records", sample)], scene)
 }
@@ -97,6 +100,56 @@ test "a year of billing" with scenarios {
     expect headings("issue records --ledger ledger") == []
     expect headings("history --ledger ledger") == [private, late, refund]
     expect run_command("history --ledger ledger --json").stdout.bytes == read_file_bytes("ledger")
+  })
+}
+
+// A change to a bill's lines or their order would have every open invoice refunded and replaced.
+test "a ledger from an earlier version is read, and nothing in it is issued again" with scenarios {
+  with_ledger(() => {
+    write_file("ledger", saved_ledger)
+    expect headings("history --ledger ledger").size == 3
+    expect headings("issue records --ledger ledger") == []
+    expect read_file_bytes("ledger") == saved_ledger
+  })
+}
+
+test "what's issued stays in the ledger if the output is lost" with scenarios {
+  with_ledger(() => {
+    process = start_command("issue records --ledger ledger --on 2026-09-02")
+    process.close_output()
+    expect process.wait_for_exit(1m) == 3
+    expect headings("history --ledger ledger").size == 2
+    expect headings("issue records --ledger ledger --on 2026-09-02") == []
+  })
+}
+
+test "a refusal gives its cause, and leaves the ledger alone" with scenarios {
+  with_ledger(() => {
+    write_file("ledger", saved_ledger)
+    (changed, cause) = each(
+      (
+        sample.replace("shock-2", "shock-3"),
+        "session shock-2 has been invoiced, but isn't in the records",
+      ),
+      (
+        sample.replace("2026-01-01T00", "2026-03-02T08"),
+        "no rate table is in force when alignment starts",
+      ),
+      (sample.replace("4200", "90000000000000000"), "the cost of shock-1 is too large to count"),
+      (sample.replace("wakefield-paper", "iron-paper"), "two publications have the id iron-paper"),
+    )
+
+    write_file("changed", changed)
+    expect run_command("issue changed --ledger ledger") == refusal(cause)
+    expect read_file_bytes("ledger") == saved_ledger
+  })
+}
+
+test "a ledger whose refund is for another invoice is refused" with scenarios {
+  with_ledger(() => {
+    write_file("ledger", saved_ledger.replace(`"invoice": 2`, `"invoice": 1`))
+    expect run_command("issue records --ledger ledger")
+      == refusal("the ledger can't be read: document 3 doesn't follow from those before it")
   })
 }
 

@@ -47,6 +47,25 @@ test "a refund names its invoice and its reason" {
     )
 }
 
+test "a refund that isn't for publication says why" {
+  var ledger = Ledger.new(), records = change_of_mind()
+  _ = settle(edit ledger, records, day("2026-04-01"))
+  records.faults = []
+  expect documents_text(settle(edit ledger, records, day("2026-04-02")).issued).lines()[1]
+    == "Reason: the invoice has been corrected"
+  records.sessions[0].datasets[0].kept_private_on = none
+  expect documents_text(settle(edit ledger, records, day("2026-04-03")).issued).lines()[1]
+    == "Reason: the session is no longer chargeable"
+}
+
+test "a session's row says if it isn't over, or has missed its deadline" {
+  var ledger = Ledger.new()
+  expect statement_text(settle(edit ledger, two_teams(), day("2026-03-02"))).lines()[2]
+    == "a        ada              not over"
+  expect statement_text(settle(edit ledger, two_teams(), day("2026-09-02"))).lines()[2]
+    == "a        ada    1,320.00  chargeable  a-data missed its deadline"
+}
+
 test "an empty section says so" {
   var ledger = Ledger.new()
   expect statement_text(settle(edit ledger, Records {}, day("2026-04-01"))).count("==\nNone.\n")
