@@ -53,8 +53,10 @@ pub fn Period.minutes_lost(self, outages: [Period]) -> Int {
     from = max(outage.start, counted_to)
     to = min(outage.end, @end)
     if from < to {
-      // No minute in the gap before this outage is lost, and every minute inside it is.
+      // No minute in the gap before this outage is lost.
       proof count_run(@start, counted_to, from, outages)
+
+      // Every minute inside it is.
       proof count_run(@start, from, to, outages)
       lost += to - from
       counted_to = to

@@ -1,9 +1,9 @@
 // Refuses records that contradict themselves, where billing from them would be a guess.
 import time { Date }
-import ./periods { Period, micros_per_minute }
+import ./periods { Period }
 import ./record_rules {
   datasets_in, has_no_overlap, has_sound_beamlines, has_sound_datasets, has_sound_publications,
-  has_unique_booking_ids, is_consistent, is_taken_by, lists_sessions_once, slots_in,
+  has_unique_booking_ids, is_consistent, is_taken_by, lists_sessions_once,
 }
 import ./records { Dataset, Name, Records, Session }
 
@@ -53,14 +53,6 @@ fn validate_bookings(records: Records) fails Problem {
   claim succeeds == (has_unique_booking_ids(records) and has_no_overlap(records))
 
   bookings = bookings_in(records)
-
-  prove every i, it in records.shared_time { bookings[records.sessions.size + i].id == it.id }
-  prove every i, slot in slots_in(records) {
-    bookings[i].beamline == slot.beamline
-      and bookings[i].period.start * micros_per_minute == slot.start.micros()
-      and bookings[i].period.end * micros_per_minute == slot.end.micros()
-  }
-
   if first_repeat(bookings.map(booking => booking.id)) is some(id) { fail :repeated_id(id) }
   if find_overlap(bookings) is some((first, second)) { fail :double_booked(first.id, second.id) }
 }
@@ -126,8 +118,6 @@ fn times_taken(sessions: [Session]) -> Map<Name, Moment> fails Problem {
       invariant session.datasets[..i].all(it => taken_at.get(it.id) == session.start)
 
       spec seen += [dataset]
-      prove datasets_in(sessions)
-        == datasets_in(sessions[..at]) + session.datasets + datasets_in(sessions[at + 1..])
       if taken_at.has(dataset.id) { fail :repeated_dataset(dataset.id) }
       if is_over_by(dataset.deadline, session.start) { fail :deadline_too_early(dataset.id) }
       taken_at[dataset.id] = session.start
