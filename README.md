@@ -72,34 +72,59 @@ fn main() {
 
 ## What's proved
 
-These are about the library. That it accepts good records is only tested.
+These are about `settle`, for any records, ledger and day. src/bill_rules.stet says what a right
+bill is, and src/record_rules.stet what consistent records are.
 
-- After `settle`, a session has no open invoice if each of its required datasets is published, or is
-  within its deadline and not declared private. Any other session that's over has one, to its own
-  team, unless its bill comes to zero. If `settle` refuses, the ledger is as it was.
-- What a team has been invoiced for a session, less its refunds, is always that session's one open
-  invoice or nothing. An invoice's total is the sum of its lines.
-- An invoice's beam line has exactly the booked minutes that no fault of the facility's touched,
-  however the faults overlap.
-- When shared minutes are divided, the shares add up exactly, each is less than a minute from its
-  exact proportion, and together they never cost more than the whole. That the minutes divided are
-  the setup's own less its faults, that the weights are booked time, and that each share lands once
-  on the right bill, are only tested.
-- Accepted records never book the same minute of a beamline twice.
-- The lookup of rates finds the latest table that has started, and a price is the minutes times the
-  rate, rounded down to the cent. That each line gets the right rate and price is only tested.
-- Every dataset that's still awaited gets onto the list of deadlines. The list's order, and that it
-  has nothing else, are only tested.
+- **Who pays.** Afterward, a session has no open invoice if each of its required datasets is
+  published, or is within its deadline and not declared private. Any other session that's over has
+  one, to its own team, unless its bill comes to zero. There are no other open invoices.
+- **What's on an open invoice.** It has the session's beam time, one share of each setup and
+  calibration that served it and is over, and nothing else. Each line has its booking's minutes,
+  those that the facility's faults touched, and the rate for that work when the booking started. Its
+  amount is the charged minutes at that rate, rounded down to the cent, and the total is their sum.
+- **Faults.** The beam line charges exactly the minutes that no fault of the facility's touched,
+  however the faults overlap. Shared time has its faults taken off before it's divided.
+- **Shares.** Each is less than a minute from its exact proportion of the booked time of all the
+  sessions served, free ones included. Once the shared time is over and all of those are invoiced,
+  the shares add up to exactly its minutes less its faults.
+- **Nothing twice.** Between them, the open invoices never charge a booking for more than its
+  minutes less its faults. A second run with the same records and day issues nothing.
+- **Reasons.** Each new document has the day's date. An invoice names just the datasets that are
+  withheld, and how. A refund's reason is the one that NOTES.md gives.
+- **The statement.** It has each session's verdict and full cost, and exactly the new documents. Its
+  deadlines are each awaited dataset once and nothing else, soonest first.
+- **Refusals.** Records are refused as contradictory exactly when they break a rule in
+  src/record_rules.stet, such as by a repeated id or a minute of a beamline that's booked twice.
+  Others are refused for the ledger's sake exactly when it has a later document, or an open invoice
+  for a session that they lack. A refusal leaves the ledger as it was, and any other run only adds
+  documents to it.
 
-## What's checked or only tested
+Of the command, it's proved that `preview` and `history` write no file, and that `issue` returns its
+statement to be printed only once its update of the ledger file has succeeded.
 
-The ledger checks each document as it's added or read back: numbers have no gaps, dates don't go
-back, and a refund repeats an open invoice exactly.
+## What's checked as it runs
 
-Generated histories of publications, faults and corrections are compared with a minute-by-minute
-model, which also checks that a second run issues nothing. The other refusals, the reasons on
-documents, the text and the JSON have example tests. `issue` is tested against crashes, power cuts
-and runs at the same time.
+The ledger checks each document as it's added or read back, and it's proved that these checks are
+enough for the following. Numbers have no gaps, and dates don't go back. A refund repeats the bill
+of an earlier invoice, which nothing else refunds. What a team has been invoiced for a session, less
+its refunds, is that session's one open invoice or nothing.
+
+## What's only tested
+
+The proofs stop short of these.
+
+- Which sessions get the odd minutes of shared time, and the order of the shares on a bill. So it's
+  only tested that the order of the records never changes a bill.
+- That `settle` refuses for a missing rate or too large a cost only when it should, and that it
+  doesn't panic, as it would if the ledger's check failed.
+- Reading and writing JSON, the text of statements and refusals, and the rest of the command,
+  including that `issue` refuses a day that hasn't come.
+
+Generated histories are compared with a minute-by-minute model, on every line of every statement.
+They have ties, bookings at midnight and still to come, changes of rate, faults with seconds,
+publications and corrections, and each step is run again with the records shuffled. `issue` is
+tested against crashes, power cuts, lost output and runs at the same time, and on
+sample/ledger.json, which an earlier version wrote.
 
 Ten years of three sessions a day on four beamlines take a second or two. The time grows with
 bookings times faults, so 300,000 sessions with 100,000 faults take a minute and 1 GB.
