@@ -1,7 +1,7 @@
 // These tests run the real main on a simulated machine.
 import server/scenarios {
   CommandResult, check_all_or_nothing, check_concurrent, move_clock, read_file_bytes, run_command,
-  start_command, write_file,
+  set_disk_fault, start_command, wait, write_file,
 }
 
 const sample: [u8] = embed "../sample/records.json"
@@ -190,6 +190,40 @@ test "two runs at once act as if one ran after the other" with scenarios {
       ),
     )
   )
+}
+
+// Holds a run of `issue` up on its way to the ledger until `meanwhile` is done.
+fn hold_up_issue(meanwhile: fn()) {
+  set_disk_fault(:stalled("ledger"))
+  process = start_command("issue records --ledger ledger")
+  wait(1s)
+  process.signal(:stop)
+  set_disk_fault(:ok)
+  meanwhile()
+  process.signal(:cont)
+  expect process.wait_for_exit(1m) == 0
+}
+
+test "a run that's held up doesn't undo the refund of one that overtook it" with scenarios {
+  with_ledger(() => {
+    write_file("records", sample.replace(`["wakefield"]`, "[]"))
+    expect headings("issue records --ledger ledger").size == 2
+    hold_up_issue(() => {
+      write_file("records", sample)
+      expect headings("issue records --ledger ledger")
+        == ["Refund 3 of invoice 2, 2027-01-09, to Lindqvist for session plasma-1"]
+    })
+
+    expect headings("history --ledger ledger").size == 3
+  })
+}
+
+test "a run that's held up past midnight isn't refused for yesterday's date" with scenarios {
+  with_ledger(() => hold_up_issue(() => {
+    move_clock(12h)
+    expect headings("issue records --ledger ledger")
+      == ["Invoice 1, 2027-01-10, to Okafor for session shock-2"]
+  }))
 }
 
 test "whatever fails, the ledger gets all of the new documents or none" with scenarios {
