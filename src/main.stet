@@ -121,6 +121,13 @@ fn issue(records_path: Path, options: Issue) -> Text {
 
   var output = ""
   io.update(options.ledger.path(), saved => {
+    // The records and the date are read during this run's turn at the ledger. Any from before it
+    // could be older than those that another run has settled, and would undo its work.
+    claim before settle(_, settled_records, settled_day) {
+      (any read_records(_) returned it { it == settled_records })
+        and any today() returned it { settled_day <= it }
+    }
+
     // Starting afresh from a mistyped name would invoice everything a second time.
     source = saved else fail file_failed(io.error(options.ledger.path(), :missing))
     var ledger = parse_ledger(source)
