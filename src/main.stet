@@ -112,13 +112,6 @@ fn issue(records_path: Path, options: Issue) -> Text {
   claim never uses files except [io.read, io.update]
   claim if succeeds { io.update returned _ }
 
-  day = options.on else today()
-  if day > today() {
-    fail refused("{day} hasn't come yet in UTC, so it can only be previewed")
-  }
-
-  records = read_records(records_path)
-
   var output = ""
   io.update(options.ledger.path(), saved => {
     // The records and the date are read during this run's turn at the ledger. Any from before it
@@ -127,6 +120,14 @@ fn issue(records_path: Path, options: Issue) -> Text {
       (any read_records(_) returned it { it == settled_records })
         and any today() returned it { settled_day <= it }
     }
+
+    current_day = today()
+    day = options.on else current_day
+    if day > current_day {
+      fail refused("{day} hasn't come yet in UTC, so it can only be previewed")
+    }
+
+    records = read_records(records_path)
 
     // Starting afresh from a mistyped name would invoice everything a second time.
     source = saved else fail file_failed(io.error(options.ledger.path(), :missing))
