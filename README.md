@@ -49,15 +49,14 @@ offset, and dates are YYYY-MM-DD. A field in brackets is optional.
 
 ## The library
 
-`billing.settle` is the entry point. It reads no file and no clock, and the caller keeps the ledger,
-with `to_json` and `Ledger.from_json`.
+In your own project, run `stet add DIR facility/beamtime`, where DIR is this folder. beamtime.stet
+lists what you can then use, and `settle` is the entry point. It reads no file and no clock, and the
+caller keeps the ledger, with `to_json` and `Ledger.from_json`.
 
 ```stet
 import io
 import time { Date }
-import /src/billing { settle }
-import /src/ledger { Ledger }
-import /src/records { Records }
+import facility/beamtime { Ledger, Records, settle }
 
 fn main() {
   records = Records.from_json(io.read("sample/records.json"))

@@ -25,7 +25,7 @@ pub Bill is Json
 pub Bill is Equal
 
 // Returns none if the total is too large for an Amount.
-pub fn Bill.of(take session: Name, take team: Name, take lines: List<Line>) -> Bill? {
+internal fn Bill.of(take session: Name, take team: Name, take lines: List<Line>) -> Bill? {
   claim if result is some(bill) {
     bill.session == old session and bill.team == old team and bill.lines == old lines
   }

@@ -71,12 +71,12 @@ pub spec fn cents_open(invoice: Invoice?, team: Name) -> Int {
 
 pub fn Ledger.new() -> Ledger { Ledger {} }
 
-pub fn Ledger.next_number(self) -> Int { @documents.size + 1 }
+internal fn Ledger.next_number(self) -> Int { @documents.size + 1 }
 
 pub fn Ledger.last_date(self) -> Date? { @documents.last().map(document => document.date()) }
 
 // Whether this document can come next.
-pub fn Ledger.accepts(self, document: Document) -> Bool {
+internal fn Ledger.accepts(self, document: Document) -> Bool {
   if document.number() != @next_number() { return false }
   if @last_date() is some(last) and document.date() < last { return false }
   match document {
@@ -87,7 +87,7 @@ pub fn Ledger.accepts(self, document: Document) -> Bool {
   }
 }
 
-pub fn Ledger.post(edit self, document: Document) {
+internal fn Ledger.post(edit self, document: Document) {
   require @accepts(document)
 
   claim @documents == old @documents + [document]
@@ -115,7 +115,7 @@ pub fn Ledger.to_json(self) -> Text {
   json.pretty(json.encode(SavedLedger { documents: @documents })) + "\n"
 }
 
-pub fn Ledger.from_json(source: [u8]) -> Ledger {
+pub fn Ledger.from_json(source: [u8]) -> Ledger fails json.Error | Inconsistent {
   var ledger = Ledger.new()
   for document in json.decode_saved<SavedLedger>(source).documents {
     if not ledger.accepts(document) { fail Inconsistent { position: ledger.next_number() } }

@@ -72,9 +72,11 @@ pub data Fault {
 
 pub data Publication { id: Name, published_on: Date, datasets: List<Name> }
 
-pub fn Session.period(self) -> Period { Period.covering(@start, @end) }
-pub fn SharedTime.period(self) -> Period { Period.covering(@start, @end) }
-pub fn Fault.period(self) -> Period { Period.covering(@start, @end) }
+internal fn Session.period(self) -> Period { Period.covering(@start, @end) }
+internal fn SharedTime.period(self) -> Period { Period.covering(@start, @end) }
+internal fn Fault.period(self) -> Period { Period.covering(@start, @end) }
 
 // Unknown fields are refused, since a misspelled "faults" would charge for lost time.
-pub fn Records.from_json(source: [u8]) -> Records { json.decode_strict<Records>(source) }
+pub fn Records.from_json(source: [u8]) -> Records fails json.Error {
+  json.decode_strict<Records>(source)
+}

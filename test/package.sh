@@ -11,6 +11,7 @@ mkdir sample
 cp "$library/sample/records.json" sample
 sed -n '/^```stet$/,/^```$/p' "$library/README.md" | grep -v '^```' > src/main.stet
 
+stet needs --fix > /dev/null
 stet run src/main.stet > out
 diff - out <<END
 Okafor owes 7765.00
