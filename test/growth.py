@@ -26,8 +26,40 @@ def session(i):
     return {"id": f"s{i}", "team": "ada", "datasets": datasets, **span(i, 0, 60)}
 
 
+def setup(i, served):
+    return {"id": f"x{i}", "work": "setup", "sessions": [f"s{j}" for j in served], **span(i, 60, 90)}
+
+
+# Each shape is another part of the records that grows along with the n sessions.
 def short_faults(n):
     return {"faults": [{"cause": "facility", **span(i, 10, 20)} for i in range(n)]}
+
+
+def long_faults_everywhere(n):
+    return {"faults": [{"cause": "facility", **span(i, 0, 50 * n), "beamline": None} for i in range(n)]}
+
+
+def rate_tables(n):
+    return {"rate_tables": [rates(i) for i in range(n)]}
+
+
+def setups_for_one_session(n):
+    return {"shared_time": [setup(i, [0]) for i in range(n)]}
+
+
+def one_setup_for_all(n):
+    return {"shared_time": [setup(0, range(n))]}
+
+
+def publications(n):
+    papers = [{"id": f"p{i}", "published_on": "2020-01-01", "datasets": [f"d{i}"]} for i in range(n)]
+    return {"publications": papers}
+
+
+SHAPES = [
+    short_faults, long_faults_everywhere, rate_tables, setups_for_one_session, one_setup_for_all,
+    publications,
+]
 
 
 def seconds_to_bill(n, shape):
@@ -43,7 +75,7 @@ def seconds_to_bill(n, shape):
 
 
 too_slow = []
-for shape in [short_faults]:
+for shape in SHAPES:
     ratio = seconds_to_bill(SMALL * GROWTH, shape) / seconds_to_bill(SMALL, shape)
     print(f"{shape.__name__}: {GROWTH} times the records took {ratio:.0f} times as long")
     if ratio > LIMIT:
