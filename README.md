@@ -125,5 +125,5 @@ publications and corrections, and each step is run again with the records shuffl
 tested against crashes, power cuts, lost output and runs at the same time, and on
 sample/ledger.json, which an earlier version wrote.
 
-Ten years of three sessions a day on four beamlines take a second or two. The time grows with
-bookings times faults, so 300,000 sessions with 100,000 faults take a minute and 1 GB.
+Time and memory grow in step with the records, for a given number of beamlines. Invoicing 300,000
+sessions with 100,000 faults takes about four seconds and 1 GB, or 2.5 GB with `--json`.

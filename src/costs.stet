@@ -2,14 +2,14 @@
 part proofs/costs
 
 import time { Date }
+import ./beamlines { Beamline, are_beamlines_of, beamlines_in }
 import ./bill_rules {
   are_shares, describes, has_ended, is_bill_for, is_priced, is_share, minutes_booked_by,
   minutes_charged, minutes_on, minutes_to_share,
 }
 import ./bills { Bill, Line }
-import ./faults { minutes_down }
 import ./periods { Period }
-import ./rates { hourly_rate, price, table_in_force }
+import ./rates { hourly_rate, price }
 import ./record_rules { can_be_apportioned, lists_sessions_once }
 import ./records { BookedTime, Name, Records, Session, SharedTime, Work }
 import ./shares
@@ -55,7 +55,8 @@ pub fn full_costs(records: Records, day: Date) -> Map<Name, Bill> {
     }
   }
 
-  shares_by_session = apportion(records, day)
+  beamlines = beamlines_in(records)
+  shares_by_session = apportion(records, beamlines, day)
   var costs = Map<Name, Bill>()
   for at, session in records.sessions {
     invariant every later in records.sessions[at..] { not costs.has(later.id) }
@@ -68,7 +69,7 @@ pub fn full_costs(records: Records, day: Date) -> Map<Name, Bill> {
 
     if not is_over(session.end, day) { continue }
     var lines: List<Line> = [
-      cost_of(records, session.id, :beam, session.beamline, session.start, session.end),
+      cost_of(records, beamlines, session.id, :beam, session.beamline, session.start, session.end),
     ]
     if shares_by_session.get(session.id) is some(its_shares) { lines.extend(its_shares) }
     prove lines[1..] == lines_of(shares_by_session, session.id)
@@ -97,8 +98,8 @@ spec fn minutes_handed_out(shares_by_session: Map<Name, List<Line>>, shared: Sha
 
 // Every session takes its share, so one that stays free never adds to another's bill. The sorts
 // keep the order of the records from changing a bill, which would have it issued again.
-fn apportion(records: Records, day: Date) -> Map<Name, List<Line>> {
-  proved require can_be_apportioned(records)
+fn apportion(records: Records, beamlines: Map<Name, Beamline>, day: Date) -> Map<Name, List<Line>> {
+  proved require can_be_apportioned(records), are_beamlines_of(beamlines, records)
 
   claim if succeeds {
     every id: Name {
@@ -129,7 +130,7 @@ fn apportion(records: Records, day: Date) -> Map<Name, List<Line>> {
 
     if not is_over(shared.end, day) { continue }
     served = shared.sessions.sorted_by(id => (periods[id].start, id[..]))
-    lines = shares_of(records, shared, served, periods)
+    lines = shares_of(records, beamlines, shared, served, periods)
     spec before = shares_by_session
     hand_out(edit shares_by_session, served, lines)
     proof only_its_minutes_grow(before, shares_by_session, shared, served, lines)
@@ -156,12 +157,13 @@ fn periods_by_id(records: Records) -> Map<Name, Period> {
 // Returns a share for each of `served`, which are the shared time's sessions in some order.
 fn shares_of(
   records: Records,
+  beamlines: Map<Name, Beamline>,
   shared: SharedTime,
   served: [Name],
   periods: Map<Name, Period>,
 ) -> List<Line> {
   proved require lists_sessions_once(shared, records), is_permutation(served, shared.sessions)
-  proved require are_periods_of(periods, records)
+  proved require are_periods_of(periods, records), are_beamlines_of(beamlines, records)
 
   claim if succeeds { result.size == served.size }
   claim if succeeds {
@@ -172,7 +174,8 @@ fn shares_of(
     result.sum(share => share.charged_minutes) == minutes_to_share(records, shared)
   }
 
-  whole = cost_of(records, shared.id, shared.work, shared.beamline, shared.start, shared.end)
+  whole =
+    cost_of(records, beamlines, shared.id, shared.work, shared.beamline, shared.start, shared.end)
   weights = served.map(id => periods[id].minutes())
   prove every i, id in served { weights[i] == minutes_booked_by(records, id) }
   prove weights.sum() == served.sum(id => minutes_booked_by(records, id))
@@ -207,6 +210,7 @@ fn hand_out(edit shares_by_session: Map<Name, List<Line>>, served: [Name], lines
 // Prices a whole booking, at the rate that's in force when it starts.
 fn cost_of(
   records: Records,
+  beamlines: Map<Name, Beamline>,
   booking: Name,
   work: Work,
   beamline: Name,
@@ -214,6 +218,7 @@ fn cost_of(
   end: BookedTime,
 ) -> Line {
   require start < end
+  proved require are_beamlines_of(beamlines, records)
 
   claim if succeeds {
     describes(result, records, booking, work, beamline, start, end)
@@ -225,10 +230,11 @@ fn cost_of(
 
   claim if succeeds { is_priced(result) }
 
-  rates = table_in_force(records.rate_tables, beamline, start) else fail CostError.no_rate(booking)
+  its_beamline = beamlines.get(beamline) else fail CostError.no_rate(booking)
+  rates = its_beamline.rates.in_force(start) else fail CostError.no_rate(booking)
   per_hour = hourly_rate(rates, work)
   period = Period.covering(start, end)
-  lost_minutes = minutes_down(records.faults, beamline, period)
+  lost_minutes = period.minutes_lost(its_beamline.outages)
   charged_minutes = period.minutes() - lost_minutes
   Line {
     booking,

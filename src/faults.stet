@@ -1,5 +1,5 @@
 // The time that's lost to the facility's own faults.
-import ./periods { Period, is_lost, micros_per_minute }
+import ./periods { Outages, is_lost, micros_per_minute }
 import ./records { Fault }
 
 // Whether a fault of the facility's stopped the beamline for any part of this minute.
@@ -12,25 +12,16 @@ pub spec fn is_down(faults: [Fault], beamline: Str, minute: Int) -> Bool {
   }
 }
 
-pub spec fn count_down(faults: [Fault], beamline: Str, period: Period) -> Int {
-  range_list(period.start, period.end).count(minute => is_down(faults, beamline, minute))
-}
-
-pub fn minutes_down(faults: [Fault], beamline: Str, period: Period) -> Size {
-  claim result == count_down(faults, beamline, period)
-  claim result <= period.minutes()
-
-  period.minutes_lost(outages_during(faults, beamline, period))
-}
-
-fn outages_during(faults: [Fault], beamline: Str, period: Period) -> List<Period> {
-  claim every minute in period.start..period.end {
-    is_lost(minute, result) == is_down(faults, beamline, minute)
+pub spec fn are_outages_on(outages: Outages, faults: [Fault], beamline: Str) -> Bool {
+  every minute: Int {
+    is_lost(minute, outages.periods) == is_down(faults, beamline, minute)
   }
+}
 
-  faults
-    .filter(fault => fault.period().overlaps(period) and is_outage_of(fault, beamline))
-    .map(fault => fault.period())
+pub fn outages_on(faults: [Fault], beamline: Str) -> Outages {
+  claim are_outages_on(result, faults, beamline)
+
+  Outages.of(faults.filter(fault => is_outage_of(fault, beamline)).map(fault => fault.period()))
 }
 
 fn is_outage_of(fault: Fault, beamline: Str) -> Bool {

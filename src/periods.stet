@@ -36,34 +36,66 @@ pub spec fn count_lost(from: Int, to: Int, outages: [Period]) -> Int {
   range_list(from, to).count(minute => is_lost(minute, outages))
 }
 
-// Counts the minutes that fall in an outage. Outages may overlap, and come in any order.
-pub fn Period.minutes_lost(self, outages: [Period]) -> Int {
-  claim result == count_lost(@start, @end, outages)
-  claim 0 <= result <= @minutes()
+// Outages in order and apart, so that those in a period can be found without looking at the rest.
+pub type Outages { pub readonly periods: List<Period> }
+  claim are_in_order(@periods)
 
-  in_order = outages.sorted_by(outage => outage.start)
-  var lost = 0, counted_to: Int = @start
-  for at, outage in in_order {
-    invariant @start <= counted_to <= @end
-    invariant lost == count_lost(@start, counted_to, outages)
-    invariant every earlier in in_order[..at] {
-      min(earlier.end, @end) <= counted_to or earlier.start >= @end
-    }
+spec fn are_in_order(periods: [Period]) -> Bool {
+  every i in 0..periods.size {
+    every j in i + 1..periods.size { periods[i].end <= periods[j].start }
+  }
+}
 
-    from = max(outage.start, counted_to)
-    to = min(outage.end, @end)
-    if from < to {
-      // No minute in the gap before this outage is lost.
-      proof count_run(@start, counted_to, from, outages)
+// The periods may overlap, and come in any order.
+pub fn Outages.of(periods: [Period]) -> Outages {
+  claim every minute: Int { is_lost(minute, result.periods) == is_lost(minute, periods) }
 
-      // Every minute inside it is.
-      proof count_run(@start, from, to, outages)
-      lost += to - from
-      counted_to = to
-    }
+  by_start = periods.sorted_by(period => period.start)
+  var apart = List<Period>()
+  for at, period in by_start {
+    invariant are_in_order(apart)
+    invariant every minute: Int { is_lost(minute, apart) == is_lost(minute, by_start[..at]) }
+    invariant if apart.last() is some(last) { by_start[..at].any(it => it.end == last.end) }
+
+    // Keep the part that no earlier period has covered.
+    start = if apart.last() is some(last) { max(period.start, last.end) } else { period.start }
+    if start < period.end { apart.push(Period { start, end: period.end }) }
   }
 
-  proof count_run(@start, counted_to, @end, outages)
+  Outages { periods: apart }
+}
+
+// Counts the minutes that fall in an outage.
+pub fn Period.minutes_lost(self, outages: Outages) -> Int {
+  claim result == count_lost(@start, @end, outages.periods)
+  claim 0 <= result <= @minutes()
+
+  first = outages.periods.partition_point(outage => outage.end <= @start)
+  var lost = 0
+  spec var counted_to: Int = @start
+  for at in first..outages.periods.size {
+    invariant @start <= counted_to <= @end
+    invariant lost == count_lost(@start, counted_to, outages.periods)
+    invariant every i in 0..at { min(outages.periods[i].end, @end) <= counted_to }
+    invariant every i in at..outages.periods.size {
+      counted_to <= max(outages.periods[i].start, @start)
+    }
+
+    outage = outages.periods[at]
+    if outage.start >= @end { break }
+    from = max(outage.start, @start)
+    to = min(outage.end, @end)
+
+    // No minute in the gap before this outage is lost.
+    proof count_run(@start, counted_to, from, outages.periods)
+
+    // Every minute inside it is.
+    proof count_run(@start, from, to, outages.periods)
+    lost += to - from
+    spec counted_to = to
+  }
+
+  proof count_run(@start, counted_to, @end, outages.periods)
   lost
 }
 

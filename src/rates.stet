@@ -1,23 +1,32 @@
 // What a minute of work costs.
 import ./records { Amount, Money, RateTable, Work }
 
-// Returns the beamline's latest table that had started by `moment`.
-pub fn table_in_force(tables: [RateTable], beamline: Str, moment: Moment) -> RateTable? {
-  claim (result is none)
-    == every rates in tables { rates.beamline != beamline or moment < rates.from }
+// One beamline's tables, earliest first.
+pub type RateHistory { pub readonly tables: List<RateTable> }
+  claim @tables.sorted((a, b) => a.from < b.from)
+
+pub spec fn is_history_of(history: RateHistory, tables: [RateTable], beamline: Str) -> Bool {
+  (every rates in history.tables { tables.has(rates) and rates.beamline == beamline })
+    and every rates in tables { rates.beamline != beamline or history.tables.has(rates) }
+}
+
+pub fn RateHistory.of(tables: [RateTable], beamline: Str) -> RateHistory {
+  claim is_history_of(result, tables, beamline)
+
+  RateHistory {
+    tables: tables.filter(rates => rates.beamline == beamline).sorted_by(rates => rates.from),
+  }
+}
+
+// Returns the latest table that had started by `moment`.
+pub fn RateHistory.in_force(self, moment: Moment) -> RateTable? {
+  claim (result is none) == every rates in @tables { moment < rates.from }
+  claim if result is some(chosen) { @tables.has(chosen) and chosen.from <= moment }
   claim if result is some(chosen) {
-    tables.has(chosen) and chosen.beamline == beamline and chosen.from <= moment
+    every rates in @tables { rates.from <= chosen.from or moment < rates.from }
   }
 
-  claim if result is some(chosen) {
-    every rates in tables {
-      if rates.beamline == beamline and rates.from <= moment { rates.from <= chosen.from }
-    }
-  }
-
-  tables
-    .filter(rates => rates.from <= moment and rates.beamline == beamline)
-    .max_by(rates => rates.from)
+  @tables[..@tables.partition_point(rates => rates.from <= moment)].last()
 }
 
 pub fn hourly_rate(rates: RateTable, work: Work) -> Amount {

@@ -4,9 +4,9 @@ test "a table applies from its own start until the beamline's next" {
   noon = RateTable { ..rates(), from: at("12:00"), beam: 900 }
   south = RateTable { ..rates(), from: at("06:00"), beamline: "south" }
   tables = [noon, south, rates()]
-  expect table_in_force(tables, "north", at("11:59")) == rates()
-  expect table_in_force(tables, "north", at("12:00")) == noon
-  expect table_in_force(tables, "south", at("05:59")) is none
+  expect RateHistory.of(tables, "north").in_force(at("11:59")) == rates()
+  expect RateHistory.of(tables, "north").in_force(at("12:00")) == noon
+  expect RateHistory.of(tables, "south").in_force(at("05:59")) is none
 }
 
 test "each kind of work has its own rate" {
