@@ -95,7 +95,8 @@ bill is, and src/record_rules.stet what consistent records are.
 - **Refusals.** Records are refused as contradictory exactly when they break a rule in
   src/record_rules.stet, such as by a repeated id or a minute of a beamline that's booked twice.
   Others are refused for the ledger's sake exactly when it has a later document, or an open invoice
-  for a session that they lack. A refusal leaves the ledger as it was, and any other run only adds
+  for a session that they lack. The rest are refused only if a booking that's over has no rate, or
+  could cost too much to count. A refusal leaves the ledger as it was, and any other run only adds
   documents to it.
 
 Of the command, it's proved that `preview` and `history` write no file, and that `issue` returns its
@@ -114,8 +115,8 @@ The proofs stop short of these.
 
 - Which sessions get the odd minutes of shared time, and the order of the shares on a bill. So it's
   only tested that the order of the records never changes a bill.
-- That `settle` refuses for a missing rate or too large a cost only when it should, and that it
-  doesn't panic, as it would if the ledger's check failed.
+- That `settle` doesn't panic, as it would if the ledger's check failed, and that a refusal names
+  the right record.
 - Reading and writing JSON, the text of statements and refusals, and the rest of the command,
   including that `issue` refuses a day that hasn't come.
 

@@ -124,13 +124,58 @@ pub spec fn are_shares(
     }
 }
 
-// The bill goes to the session's team, and has its beam time and then its shares.
+// The lines are the session's beam time and then its shares.
+pub spec fn are_lines_for(lines: [Line], session: Session, records: Records, day: Date) -> Bool {
+  lines.size > 0
+    and is_beam_line(lines[0], session, records)
+    and are_shares(lines[1..], records.shared_time, session.id, records, day)
+}
+
 pub spec fn is_bill_for(bill: Bill, session: Session, records: Records, day: Date) -> Bool {
   bill.session == session.id
     and bill.team == session.team
-    and bill.lines.size > 0
-    and is_beam_line(bill.lines[0], session, records)
-    and are_shares(bill.lines[1..], records.shared_time, session.id, records, day)
+    and are_lines_for(bill.lines, session, records, day)
+}
+
+// A booking can be priced if its beamline has rates when it starts, and its cost fits in an Amount.
+pub spec fn has_price(
+  records: Records,
+  work: Work,
+  beamline: Name,
+  start: Moment,
+  end: Moment,
+) -> Bool {
+  minutes = minutes_between(start, end) - minutes_lost(records, beamline, start, end)
+  records.rate_tables.any(rates => rates.beamline == beamline and rates.from <= start)
+    and every rate: Amount {
+      if is_rate_at(rate, records, work, beamline, start) {
+        minutes * rate.units <= Int.max_value() * 60
+      }
+    }
+}
+
+pub spec fn has_shared_prices(records: Records, day: Date) -> Bool {
+  every it in records.shared_time {
+    if has_ended(it.end, day) { has_price(records, it.work, it.beamline, it.start, it.end) }
+  }
+}
+
+// However the odd minutes fall, the session's total fits in an Amount.
+pub spec fn has_total(session: Session, records: Records, day: Date) -> Bool {
+  every lines: List<Line> {
+    if are_lines_for(lines, session, records, day) {
+      lines.sum(line => line.amount.units) <= Int.max_value()
+    }
+  }
+}
+
+// Nothing that's over lacks a rate or costs too much to count.
+pub spec fn can_be_costed(records: Records, day: Date) -> Bool {
+  has_shared_prices(records, day) and every it in records.sessions {
+    if has_ended(it.end, day) {
+      has_price(records, :beam, it.beamline, it.start, it.end) and has_total(it, records, day)
+    }
+  }
 }
 
 // The minutes of one booking that some lines charge for.

@@ -5,7 +5,7 @@ part proofs/billing
 import json { Json }
 import time { Date }
 import ./bill_rules {
-  has_ended, is_bill_for, minutes_between, minutes_charged, minutes_lost, minutes_on,
+  can_be_costed, has_ended, is_bill_for, minutes_between, minutes_charged, minutes_lost, minutes_on,
   minutes_to_share,
 }
 import ./bills { Bill }
@@ -136,6 +136,14 @@ pub fn settle(edit ledger: Ledger, records: Records, day: Date) -> Statement {
   claim (fails Problem) == not is_consistent(records)
   claim (fails LedgerMismatch)
     == (is_consistent(records) and not can_continue(old ledger, records, day))
+
+  // There's no other reason to refuse.
+  claim if is_consistent(records)
+      and can_continue(old ledger, records, day)
+      and can_be_costed(records, day) {
+    succeeds
+  }
+
   claim if fails { identical(ledger, old ledger) }
   claim if succeeds { ledger.documents == old ledger.documents + result.issued }
   claim if succeeds {

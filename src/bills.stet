@@ -26,6 +26,7 @@ pub Bill is Equal
 
 // Returns none if the total is too large for an Amount.
 internal fn Bill.of(take session: Name, take team: Name, take lines: List<Line>) -> Bill? {
+  claim (result is none) == ((old lines).sum(line => line.amount.units) > Int.max_value())
   claim if result is some(bill) {
     bill.session == old session and bill.team == old team and bill.lines == old lines
   }

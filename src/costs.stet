@@ -4,8 +4,9 @@ part proofs/costs
 import time { Date }
 import ./beamlines { Beamline, are_beamlines_of, beamlines_in }
 import ./bill_rules {
-  are_shares, describes, has_ended, is_bill_for, is_priced, is_share, minutes_booked_by,
-  minutes_charged, minutes_on, minutes_to_share,
+  are_shares, can_be_costed, describes, has_ended, has_price, has_shared_prices, is_bill_for,
+  is_priced, is_rate_at, is_share, minutes_lost, minutes_booked_by, minutes_charged, minutes_on,
+  minutes_to_share,
 }
 import ./bills { Bill, Line }
 import ./periods { Period }
@@ -36,6 +37,7 @@ pub fn is_over(end: Moment, day: Date) -> Bool {
 pub fn full_costs(records: Records, day: Date) -> Map<Name, Bill> {
   proved require can_be_apportioned(records)
 
+  claim if fails { not can_be_costed(records, day) }
   claim if succeeds {
     every session in records.sessions {
       result.has(session.id) == has_ended(session.end, day)
@@ -101,6 +103,7 @@ spec fn minutes_handed_out(shares_by_session: Map<Name, List<Line>>, shared: Sha
 fn apportion(records: Records, beamlines: Map<Name, Beamline>, day: Date) -> Map<Name, List<Line>> {
   proved require can_be_apportioned(records), are_beamlines_of(beamlines, records)
 
+  claim if fails { not has_shared_prices(records, day) }
   claim if succeeds {
     every id: Name {
       are_shares(lines_of(result, id), records.shared_time, id, records, day)
@@ -165,6 +168,10 @@ fn shares_of(
   proved require lists_sessions_once(shared, records), is_permutation(served, shared.sessions)
   proved require are_periods_of(periods, records), are_beamlines_of(beamlines, records)
 
+  claim if fails {
+    not has_price(records, shared.work, shared.beamline, shared.start, shared.end)
+  }
+
   claim if succeeds { result.size == served.size }
   claim if succeeds {
     every i, share in result { is_share(share, shared, served[i], records) }
@@ -220,6 +227,7 @@ fn cost_of(
   require start < end
   proved require are_beamlines_of(beamlines, records)
 
+  claim if fails { not has_price(records, work, beamline, start, end) }
   claim if succeeds {
     describes(result, records, booking, work, beamline, start, end)
   }
@@ -233,8 +241,10 @@ fn cost_of(
   its_beamline = beamlines.get(beamline) else fail CostError.no_rate(booking)
   rates = its_beamline.rates.in_force(start) else fail CostError.no_rate(booking)
   per_hour = hourly_rate(rates, work)
+  prove is_rate_at(per_hour, records, work, beamline, start)
   period = Period.covering(start, end)
   lost_minutes = period.minutes_lost(its_beamline.outages)
+  prove lost_minutes == minutes_lost(records, beamline, start, end)
   charged_minutes = period.minutes() - lost_minutes
   Line {
     booking,
