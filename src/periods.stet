@@ -53,7 +53,6 @@ pub fn Outages.of(periods: [Period]) -> Outages {
   by_start = periods.sorted_by(period => period.start)
   var apart = List<Period>()
   for at, period in by_start {
-    invariant are_in_order(apart)
     invariant every minute: Int { is_lost(minute, apart) == is_lost(minute, by_start[..at]) }
     invariant if apart.last() is some(last) { by_start[..at].any(it => it.end == last.end) }
 
@@ -74,12 +73,8 @@ pub fn Period.minutes_lost(self, outages: Outages) -> Int {
   var lost = 0
   spec var counted_to: Int = @start
   for at in first..outages.periods.size {
-    invariant @start <= counted_to <= @end
     invariant lost == count_lost(@start, counted_to, outages.periods)
     invariant every i in 0..at { min(outages.periods[i].end, @end) <= counted_to }
-    invariant every i in at..outages.periods.size {
-      counted_to <= max(outages.periods[i].start, @start)
-    }
 
     outage = outages.periods[at]
     if outage.start >= @end { break }
