@@ -13,6 +13,14 @@ SPEC.md is a brief. These are the choices that the facility should confirm.
   session therefore doesn't move setup costs to the others.
 - **Does a session that was wholly lost to a fault pay for its setup?** Yes, if it's chargeable and
   the setup itself wasn't lost. Marking its datasets as not required waives that.
+- **May a fault in a setup raise one team's bill?** It can, by one odd minute. Sessions of 6, 6 and
+  2 hours share 11 minutes as 5, 5 and 1, but if a fault takes one, as 4, 4 and 2. Dealing out
+  the minutes one at a time, in an order that doesn't depend on their number, would stop that. It
+  would also replace some open invoices.
+- **Should `issue --on` a past day invoice a team that has published since?** It does, and a run for
+  a later day refunds it. The alternative is to let `issue` settle only today.
+- **Should rates for a beamline with no bookings be refused?** They're accepted, so that they can be
+  entered ahead. But new rates for "North" then silently leave "north" at its old ones.
 
 ## Rules that must always hold
 1. A session stays free only while each of its required datasets is published or within its
@@ -31,6 +39,7 @@ SPEC.md is a brief. These are the choices that the facility should confirm.
   publication from the records has the same effect.
 - "Today" is the date in UTC. A booking is billed once it has ended by the start of the day being
   settled, in UTC. `issue` refuses a day that hasn't come.
+- Runs of `issue` take turns at a ledger. Each uses the records and the date as of its own turn.
 - A day before the ledger's last document is refused, in a preview too.
 - Each invoice is for one session, and none is issued for a total of zero.
 - An invoice is never amended. If a late fault, a new rate, a later calibration or any other change
@@ -45,12 +54,11 @@ SPEC.md is a brief. These are the choices that the facility should confirm.
   rate table, even if it stays free. All amounts are in one currency, with no tax.
 - Shared time may serve sessions on other beamlines, and sessions that are still to come.
 - The odd minutes of shared time go to the largest remainders, and then to the session that starts
-  first, or has the lower id. So a fault in a setup, though it lowers the total, can add a minute to
-  one share.
+  first, or has the lower id.
 - A bill lists its beam time, and then its shares by start and id. The order of the records never
   changes a bill.
 - Bookings are in whole minutes. A fault may have seconds, and takes every minute that it touches.
-  A fault that a team caused is still charged.
+  Times are cut to the microsecond. A fault that a team caused is still charged.
 - A deadline is listed even if its session is already chargeable for another dataset.
 - Names are compared exactly. Sessions and shared time have one set of ids, datasets another, and
   publications a third. A dataset may be in several publications.

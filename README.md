@@ -100,7 +100,8 @@ bill is, and src/record_rules.stet what consistent records are.
   documents to it.
 
 Of the command, it's proved that `preview` and `history` write no file, and that `issue` returns its
-statement to be printed only once its update of the ledger file has succeeded.
+statement to be printed only once its update of the ledger file has succeeded. `issue` settles only
+records that it read during that update, and never a day later than the date that it read then.
 
 ## What's checked as it runs
 
@@ -118,7 +119,8 @@ The proofs stop short of these.
 - That `settle` doesn't panic, as it would if the ledger's check failed, and that a refusal names
   the right record.
 - Reading and writing JSON, the text of statements and refusals, and the rest of the command,
-  including that `issue` refuses a day that hasn't come.
+  including how it gets today's date from the clock.
+- That another project can add the library and run the example above, and how long a run takes.
 
 Generated histories are compared with a minute-by-minute model, on every line of every statement.
 They have ties, bookings at midnight and still to come, changes of rate, faults with seconds,
