@@ -1,37 +1,27 @@
 # Notes
 
 ## Open questions
-SPEC.md is a brief. These are the choices that the facility should confirm.
-
-- **How much of a session does one withheld dataset cost?** All of it, with its shares of setup and
-  calibration. The team's other sessions stay free.
-- **Does a late publication earn a refund?** Yes, in full and however late, once none of the
-  session's required datasets is withheld.
-- **Is a session with no required dataset free?** Yes, since it has no promise to break. A team that
-  pays from the start needs a dataset that's marked as kept private.
-- **How is shared time divided?** By the sessions' booked minutes, in whole minutes. A fault in one
-  session therefore doesn't move setup costs to the others.
-- **Does a session that was wholly lost to a fault pay for its setup?** Yes, if it's chargeable and
-  the setup itself wasn't lost. Marking its datasets as not required waives that.
-- **May a fault in a setup raise one team's bill?** It can, by one odd minute. Sessions of 6, 6 and
-  2 hours share 11 minutes as 5, 5 and 1, but if a fault takes one, as 4, 4 and 2. Dealing out
-  the minutes one at a time, in an order that doesn't depend on their number, would stop that. It
-  would also replace some open invoices.
-- **Should `issue --on` a past day invoice a team that has published since?** It does, and a run for
-  a later day refunds it. The alternative is to let `issue` settle only today.
-- **Should rates for a beamline with no bookings be refused?** They're accepted, so that they can be
-  entered ahead. But new rates for "North" then silently leave "north" at its old ones.
+None.
 
 ## Rules that must always hold
 1. A session stays free only while each of its required datasets is published or within its
    deadline. A team that keeps its promise isn't charged.
-2. The shares of a setup or a calibration add up to exactly its minutes. A team pays for its own
-   share, and never for that of a session that stays free.
+2. The shares of a setup or a calibration add up to exactly its minutes. A team pays only for its
+   own share, and never for that of a session that stays free or is wholly lost.
 3. No minute is billed twice, however often the billing is run.
 4. Time lost to the facility's own faults is never charged.
 5. When publication follows, the team that was invoiced gets back exactly what it was invoiced, once.
+6. A session that got no beam because of the facility's faults is never left with an open invoice,
+   and no other session pays more for that.
+7. No invoice is issued from records that have rates for a beamline with no bookings.
 
 ## Other rules
+- One withheld dataset costs its whole session, with its shares of setup and calibration. The team's
+  other sessions stay free.
+- A late publication is refunded in full, however late, once none of the session's required datasets
+  is withheld.
+- A session with no required dataset is free. A team that pays from the start needs a dataset that's
+  marked as kept private.
 - A deadline includes its own day. A session is chargeable from the day after, or from the day that
   a required dataset is declared private.
 - A declaration or a publication counts from its own date, even if it's entered earlier.
@@ -39,6 +29,8 @@ SPEC.md is a brief. These are the choices that the facility should confirm.
   publication from the records has the same effect.
 - "Today" is the date in UTC. A booking is billed once it has ended by the start of the day being
   settled, in UTC. `issue` refuses a day that hasn't come.
+- Issuing for a past day settles that day, even if the team has published since. A run for a later
+  day then refunds it.
 - Runs of `issue` take turns at a ledger. Each uses the records and the date as of its own turn.
 - A day before the ledger's last document is refused, in a preview too.
 - Each invoice is for one session, and none is issued for a total of zero.
@@ -53,15 +45,28 @@ SPEC.md is a brief. These are the choices that the facility should confirm.
 - A booking is priced at its own beamline's rates when it starts. Every booking that's over needs a
   rate table, even if it stays free. All amounts are in one currency, with no tax.
 - Shared time may serve sessions on other beamlines, and sessions that are still to come.
+- Shared time is divided by the sessions' booked minutes, in whole minutes. A fault in one session
+  therefore doesn't move setup costs to the others.
 - The odd minutes of shared time go to the largest remainders, and then to the session that starts
   first, or has the lower id.
+- A fault in a setup may move an odd minute onto another session's bill. Sessions of 6, 6 and 2
+  hours share 11 minutes as 5, 5 and 1, but if a fault takes one, as 4, 4 and 2.
 - A bill lists its beam time, and then its shares by start and id. The order of the records never
   changes a bill.
 - Bookings are in whole minutes. A fault may have seconds, and takes every minute that it touches.
   Times are cut to the microsecond. A fault that a team caused is still charged.
+- A session is wholly lost if the facility's faults, one or several, take every minute that it
+  booked. Its full cost is then 0.00, and its shares stay with the facility. If even one minute is
+  left, it pays for that minute and its whole shares.
+- Being wholly lost doesn't change a session's verdict, withheld datasets or deadlines, so it can be
+  chargeable with nothing to pay. The next run refunds any invoice that it has open, and it's
+  invoiced afresh if the fault is withdrawn.
 - A deadline is listed even if its session is already chargeable for another dataset.
 - Names are compared exactly. Sessions and shared time have one set of ids, datasets another, and
   publications a third. A dataset may be in several publications.
 - Records are refused whole for an unknown field, a repeated id, a name that refers to nothing,
   bookings that overlap on a beamline, two rate tables that start together on one, or a deadline or
   a publication more than a day before its session's date in UTC.
+- They're also refused for a rate table whose beamline has no session and no shared time, whatever
+  the day and the table's start. A booking that's still to come counts. The refusal names the
+  beamline as the table spells it.
