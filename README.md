@@ -47,6 +47,10 @@ offset, and dates are YYYY-MM-DD. A field in brackets is optional.
 | `faults` | `cause` (`facility` or `team`), [`beamline`, or else all of them], `start`, `end` |
 | `publications` | `id`, `published_on`, `datasets` (ids) |
 
+Records are refused if a rate table is for a beamline with no session and no shared time, so enter a
+new beamline's rates with its first booking, even one that's still to come. Names are compared
+exactly, and a wrong name that also has a booking isn't caught.
+
 ## The library
 
 In your own project, run `stet add DIR facility/beamtime`, where DIR is this folder. beamtime.stet

@@ -14,7 +14,7 @@ import ./deadlines { Deadline, approaching, are_approaching }
 import ./documents { Document, Invoice, Refund, RefundReason }
 import ./ledger { Ledger }
 import ./promises { Withheld, keeps_promise, names_breaches, published_by, withheld_datasets }
-import ./record_rules { can_be_apportioned, is_consistent, is_session }
+import ./record_rules { can_be_apportioned, is_booked, is_consistent, is_session }
 import ./records { Amount, Name, Records, Session, SharedTime }
 import ./validation { Problem, validate }
 
@@ -142,6 +142,11 @@ pub fn settle(edit ledger: Ledger, records: Records, day: Date) -> Statement {
       and can_continue(old ledger, records, day)
       and can_be_costed(records, day) {
     succeeds
+  }
+
+  // Nothing is issued from records that have rates for a beamline with no bookings.
+  claim if records.rate_tables.any(rates => not is_booked(records, rates.beamline)) {
+    fails and identical(ledger, old ledger)
   }
 
   claim if fails { identical(ledger, old ledger) }

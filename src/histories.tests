@@ -3,11 +3,12 @@ import random { Rng }
 import time { Date }
 import ./billing { settle }
 import ./ledger { Ledger }
-import ./model { Model, cents_due }
+import ./model { Model, cents_due, has_bookings }
 import ./records {
   Amount, Dataset, Fault, Money, Name, Publication, RateTable, Records, Session, SharedTime,
 }
 import ./samples { day }
+import ./validation { Problem }
 
 const teams = ["ada", "bo", "cy"]
 const beamlines = ["north", "south"]
@@ -118,7 +119,8 @@ type Step =
   | move_session
   | change_sharing
 
-// Makes a change that leaves the records valid. They have to have a session already.
+// Makes a change that leaves the records valid, except that a beamline may have no bookings. They
+// have to have a session already.
 fn apply(edit rng: Rng, edit world: Records, edit today: Date, step: Step) {
   at = rng.below(world.sessions.size)
   dataset = rng.below(3)
@@ -201,13 +203,28 @@ fn shuffled(edit rng: Rng, take world: Records) -> Records {
   world
 }
 
+fn without_beamline(take world: Records, beamline: Name) -> Records {
+  world.rate_tables.retain(it => it.beamline != beamline)
+  world.faults.retain(it => it.beamline != beamline)
+  world
+}
+
 fn play(edit rng: Rng, steps: [Step]) {
   var today = after(first_day(), rng.below(4))
   var world = draw_records(edit rng, edit today), ledger = Ledger.new(), model = Model {}
   var balances = Map<Text, Int>()
   for step in steps {
     apply(edit rng, edit world, edit today, step)
-    statement = settle(edit ledger, world, today)
+
+    // Rates for a beamline with no bookings are refused. Leaving it out changes no bill.
+    var accepted = world
+    for beamline in beamlines {
+      if has_bookings(world, beamline) { continue }
+      expect settle(edit ledger, accepted, today) fails Problem.unbooked_beamline(beamline)
+      accepted = without_beamline(accepted, beamline)
+    }
+
+    statement = settle(edit ledger, accepted, today)
     expect statement == model.settle(world, today)
 
     for document in statement.issued {
@@ -222,7 +239,7 @@ fn play(edit rng: Rng, steps: [Step]) {
     }
 
     // Running it again issues nothing, even with the records in another order.
-    expect settle(edit ledger, shuffled(edit rng, world), today).issued == []
+    expect settle(edit ledger, shuffled(edit rng, accepted), today).issued == []
   }
 
   expect Ledger.from_json(ledger.to_json()) == ledger

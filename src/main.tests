@@ -145,6 +145,76 @@ test "a refusal gives its cause, and leaves the ledger alone" with scenarios {
   })
 }
 
+// Returns the records with more entries at the start of one of their top-level lists.
+fn adding(source: [u8], list: Str, entries: [Str]) -> List<u8> {
+  opening = "\n  \"{list}\": ["
+  source.replace(opening, opening + entries.join(",") + ",")
+}
+
+fn rates_json(beamline: Str, from: Str, beam: Int) -> Text {
+  """
+    \{"beamline": "{beamline}", "from": "{from}T00:00:00Z",
+    "beam": {beam}, "setup": 900, "calibration": 1200}
+    """
+}
+
+test "rates for a misspelled beamline are refused, and nothing is issued" with scenarios {
+  with_ledger(() => {
+    empty = read_file_bytes("ledger")
+    misspelled = rates_json("North", each("2026-03-01", "2027-06-01"), 5100)
+    write_file("records", adding(sample, "rate_tables", [misspelled]))
+    for command in ["preview records", "issue records --ledger ledger"] {
+      expect run_command("{command} --on 2026-09-02")
+        == refusal("a rate table is for North, which has no bookings")
+    }
+
+    expect read_file_bytes("ledger") == empty
+  })
+}
+
+test "a beamline may have rates for a session to come, or for shared time alone" with scenarios {
+  with_tool(() => {
+    foil = """
+      \{"id": "foil-1", "team": "Okafor", "beamline": "south",
+      "start": "2026-10-05T09:00:00Z", "end": "2026-10-05T12:00:00Z",
+      "datasets": [\{"id": "foil", "deadline": "2027-04-05"}]}
+      """
+    check = """
+      \{"id": "target-check", "work": "calibration", "beamline": "lab",
+      "start": "2026-03-01T10:00:00Z", "end": "2026-03-01T10:30:00Z", "sessions": ["shock-2"]}
+      """
+    tables = [rates_json("south", "2026-10-01", 5100), rates_json("lab", "2026-01-01", 0)]
+    booked = adding(adding(sample, "sessions", [foil]), "shared_time", [check])
+    write_file("records", adding(booked, "rate_tables", tables))
+    expect run_command("preview records --on 2026-06-01").stdout == """
+      This is a preview. Nothing has been issued.
+
+      == Sessions on 2026-06-01 ==
+      Session   Team       Full cost  Verdict     Withheld
+      foil-1    Okafor                not over
+      shock-1   Okafor     17,595.00  free
+      shock-2   Okafor      8,365.00  chargeable  alloy is kept private
+      plasma-1  Lindqvist  12,690.00  free
+
+      == Invoices and refunds ==
+      Invoice 1, 2026-06-01, to Okafor for session shock-2
+      Reason: alloy is kept private
+      Minutes of                Booked  Lost  Charged  Per hour    Amount
+      beam shock-2                 120    20      100  4,200.00  7,000.00
+      calibration target-check      30     0       30  1,200.00    600.00
+      setup alignment              120     0       27    900.00    405.00
+      calibration energy-check      45     0       18  1,200.00    360.00
+      Total                                                      8,365.00
+
+      == Approaching deadlines ==
+      Deadline    Days left  Team       Session   Dataset
+      2026-09-01         92  Lindqvist  plasma-1  wakefield
+      2027-04-05        308  Okafor     foil-1    foil
+
+      """
+  })
+}
+
 test "a ledger whose refund is for another invoice is refused" with scenarios {
   with_ledger(() => {
     write_file("ledger", saved_ledger.replace(`"invoice": 2`, `"invoice": 1`))

@@ -45,6 +45,11 @@ fn deadlines(world: Records, today: Date) -> List<Deadline> {
     .sorted_by(it => it.date)
 }
 
+pub fn has_bookings(world: Records, beamline: Str) -> Bool {
+  world.sessions.any(it => it.beamline == beamline)
+    or world.shared_time.any(it => it.beamline == beamline)
+}
+
 // Whether a booking's last minute was on an earlier day.
 fn has_ended(end: Moment, today: Date) -> Bool { time.date(end - 1m) < today }
 

@@ -52,8 +52,14 @@ pub spec fn has_sound_publications(records: Records) -> Bool {
     }
 }
 
+pub spec fn is_booked(records: Records, beamline: Name) -> Bool {
+  records.sessions.any(it => it.beamline == beamline)
+    or records.shared_time.any(it => it.beamline == beamline)
+}
+
 pub spec fn has_sound_beamlines(records: Records) -> Bool {
   records.rate_tables.all_distinct(rates => (rates.beamline, rates.from))
+    and records.rate_tables.all(rates => is_booked(records, rates.beamline))
     and every fault in records.faults {
       if fault.beamline is some(name) { records.rate_tables.any(rates => rates.beamline == name) }
     }

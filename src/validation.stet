@@ -16,6 +16,7 @@ pub type Problem =
   | session_listed_twice(shared: Name, session: Name)
   | unknown_dataset(publication: Name, dataset: Name)
   | unknown_beamline(Name)
+  | unbooked_beamline(Name)
   | deadline_too_early(dataset: Name)
   | published_too_early(publication: Name, dataset: Name)
   | double_booked(Name, Name)
@@ -32,6 +33,7 @@ pub Problem is Shown {
       :unknown_dataset(publication, dataset) =>
         "{publication} lists {dataset}, which isn't a dataset"
       :unknown_beamline(beamline) => "a fault is on {beamline}, which has no rate table"
+      :unbooked_beamline(beamline) => "a rate table is for {beamline}, which has no bookings"
       :deadline_too_early(dataset) => "the deadline of {dataset} is before its session"
       :published_too_early(publication, dataset) =>
         "{publication} came out before {dataset} was taken"
@@ -136,6 +138,14 @@ fn validate_beamlines(records: Records) fails Problem {
   if first_repeat(records.rate_tables.map(rates => (rates.beamline, rates.from)))
       is some((beamline, _)) {
     fail :repeated_rate_table(beamline)
+  }
+
+  // Rates for a misspelled beamline would leave the real one at its old rates. This comes before
+  // the faults, which would otherwise be blamed if the misspelled table is the only one.
+  var booked = Set.of(records.sessions.map(session => session.beamline))
+  booked.extend(records.shared_time.map(shared => shared.beamline))
+  for rates in records.rate_tables {
+    if not booked.has(rates.beamline) { fail :unbooked_beamline(rates.beamline) }
   }
 
   // A fault on a misspelled beamline would leave the time that it lost to be charged.

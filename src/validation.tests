@@ -1,4 +1,4 @@
-import ./records { Fault, Publication }
+import ./records { Fault, Publication, RateTable, SharedTime }
 import ./samples { at, dataset, day, fault, paper, rates, session, setup, two_teams }
 
 // Returns what's said about the sample records once they've been changed.
@@ -51,6 +51,40 @@ test "a name has to refer to something" {
     == "paper on z lists z, which isn't a dataset"
   expect verdict(it => it.faults.push(Fault { ..fault("09:00", "10:00"), beamline: "North" }))
     == "a fault is on North, which has no rate table"
+}
+
+test "rates for a beamline with no bookings are refused, whenever they start" {
+  beamline = each("North", "north ", "south")
+  from = day(each("1970-01-01", "2026-03-01", "9999-12-31")).start_of_day()
+  expect verdict(it => it.rate_tables.push(RateTable { ..rates(), beamline, from }))
+    == "a rate table is for {beamline}, which has no bookings"
+}
+
+test "neither a fault nor a table of its own makes a beamline booked" {
+  expect validate(Records { rate_tables: [rates()] }) fails :unbooked_beamline("north")
+  expect verdict(it => {
+    it.rate_tables.push(RateTable { ..rates(), beamline: "south" })
+    it.faults.push(Fault { ..fault("09:00", "10:00"), beamline: "south" })
+  }) == "a rate table is for south, which has no bookings"
+}
+
+test "a misspelled table is named, and not the fault that it leaves without rates" {
+  expect verdict(it => {
+    it.rate_tables[0].beamline = "North"
+    it.faults.push(fault("09:00", "10:00"))
+  }) == "a rate table is for North, which has no bookings"
+}
+
+test "a session or a shared time is enough for a beamline to have rates" {
+  is_session = each(true, false)
+  expect verdict(it => {
+    it.rate_tables.push(RateTable { ..rates(), beamline: "south" })
+    if is_session {
+      it.sessions.push(Session { ..session("c", "cy", "09:00", "12:00"), beamline: "south" })
+    } else {
+      it.shared_time.push(SharedTime { ..setup("aim", "07:00", "08:00", ["a"]), beamline: "south" })
+    }
+  }) == "accepted"
 }
 
 test "a dataset can't be due or published before it's taken" {
