@@ -25,7 +25,8 @@ The first `issue` invoices two sessions, and the second refunds one of them:
     calibration energy-check      45     0       27  1,200.00     540.00
     Total                                                      12,690.00
 
-Booked and Lost are of the whole booking, and Charged is this session's part of what's left.
+Booked and Lost are of the whole booking, and Charged is this session's part of what's left. A
+session whose every minute is lost to the facility's faults costs nothing, shares included.
 
 `preview` changes nothing, and may look into the future. `--on` defaults to today, `--within DAYS`
 shortens the list of deadlines, and `--json` prints JSON. The exit code is 1 if the records, the

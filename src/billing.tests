@@ -60,6 +60,39 @@ test "a session that was lost with all of its setup isn't invoiced" {
   expect issue(edit ledger, records, "2026-09-02") == ["1: invoice bo 600.00"]
 }
 
+test "a session that's wholly lost is refunded, and invoiced afresh if the fault is withdrawn" {
+  var (ledger, records) = after_a_missed_deadline()
+  records.faults.push(fault("09:00", "11:00"))
+  expect issue(edit ledger, records, "2026-10-01") == ["2: refund ada 1320.00 of 1, corrected"]
+  expect issue(edit ledger, records, "2026-10-02") == []
+  records.faults = []
+  expect issue(edit ledger, records, "2026-10-03") == ["3: invoice ada 1320.00"]
+}
+
+test "a lost session that's also free again is refunded for that reason" {
+  var (ledger, records) = after_a_missed_deadline()
+  records.faults.push(fault("09:00", "11:00"))
+  reason = each("published", "waived")
+  if reason == "published" {
+    records.publications.push(paper("a-data", "2026-10-01"))
+  } else {
+    records.sessions[0].datasets[0].is_required = false
+  }
+
+  expect issue(edit ledger, records, "2026-10-01") == ["2: refund ada 1320.00 of 1, {reason}"]
+}
+
+test "losing a session changes neither its verdict, its withheld datasets nor its deadlines" {
+  today = day(each("2026-03-02", "2026-09-01", "2026-09-02"))
+  var ledger = Ledger.new(), records = two_teams()
+  before = settle(edit ledger, records, today)
+  records.faults.push(fault("09:00", "11:00"))
+  after = settle(edit ledger, records, today)
+  expect after.sessions[0].verdict == before.sessions[0].verdict
+  expect after.sessions[0].withheld == before.sessions[0].withheld
+  expect after.deadlines == before.deadlines
+}
+
 test "a team that keeps part of an experiment private pays for that part alone" {
   var ledger = Ledger.new(), records = two_teams()
   records.sessions[1].team = "ada"

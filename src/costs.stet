@@ -70,11 +70,15 @@ pub fn full_costs(records: Records, day: Date) -> Map<Name, Bill> {
     }
 
     if not is_over(session.end, day) { continue }
-    var lines: List<Line> = [
-      cost_of(records, beamlines, session.id, :beam, session.beamline, session.start, session.end),
-    ]
-    if shares_by_session.get(session.id) is some(its_shares) { lines.extend(its_shares) }
-    prove lines[1..] == lines_of(shares_by_session, session.id)
+    beam =
+      cost_of(records, beamlines, session.id, :beam, session.beamline, session.start, session.end)
+    var lines: List<Line> = [beam]
+
+    // The shares of a session that's wholly lost stay with the facility.
+    if beam.charged_minutes > 0 and shares_by_session.get(session.id) is some(its_shares) {
+      lines.extend(its_shares)
+    }
+
     costs[session.id] =
       Bill.of(session.id, session.team, lines) else fail CostError.too_large(session.id)
   }
@@ -98,7 +102,7 @@ spec fn minutes_handed_out(shares_by_session: Map<Name, List<Line>>, shared: Sha
   shared.sessions.sum(id => minutes_charged(lines_of(shares_by_session, id), shared.id))
 }
 
-// Every session takes its share, so one that stays free never adds to another's bill. The sorts
+// Every session takes its share, so one that's free or lost never adds to another's bill. The sorts
 // keep the order of the records from changing a bill, which would have it issued again.
 fn apportion(records: Records, beamlines: Map<Name, Beamline>, day: Date) -> Map<Name, List<Line>> {
   proved require can_be_apportioned(records), are_beamlines_of(beamlines, records)

@@ -1,4 +1,4 @@
-import ./records { Money, RateTable }
+import ./records { Fault, Money, RateTable }
 import ./samples { at, day, fault, rates, session, setup, two_teams }
 
 // Returns each session's lines, as "booking minutes amount", once the sample has been changed.
@@ -23,7 +23,38 @@ test "a fault in the setup is taken off before it's divided" {
 
 test "a fault in one session doesn't move setup to another" {
   expect costs_after(it => it.faults.push(fault("09:00", "11:00")))
-    == ["a: a 0 0.00, align 60 120.00", "b: b 60 600.00, align 30 60.00"]
+    == ["a: a 0 0.00", "b: b 60 600.00, align 30 60.00"]
+}
+
+test "several faults can lose a session between them, with as little as a second of a minute" {
+  second = Fault { ..fault("10:59", "11:00"), start: at("11:00") - 1s, beamline: none }
+  expect costs_after(it => it.faults = [second, fault("09:30", "10:59"), fault("09:00", "10:00")])
+    == ["a: a 0 0.00", "b: b 60 600.00, align 30 60.00"]
+}
+
+test "a session with one minute left pays for that and its whole shares" {
+  last = fault("10:59", "11:00")
+  other = each(
+    fault("09:00", "09:01"),
+    Fault { ..last, cause: :team },
+    Fault { ..last, beamline: "south" },
+  )
+
+  expect costs_after(it => it.faults = [fault("09:00", "10:59"), other])
+    == ["a: a 1 10.00, align 60 120.00", "b: b 60 600.00, align 30 60.00"]
+}
+
+test "beam time at a rate of zero isn't lost" {
+  expect costs_after(it => it.rate_tables[0].beam = 0)
+    == ["a: a 120 0.00, align 60 120.00", "b: b 60 0.00, align 30 60.00"]
+}
+
+test "a session that's lost still needs a rate" {
+  expect costs_after(it => {
+    it.shared_time = []
+    it.rate_tables[0].from = at("10:00")
+    it.faults.push(fault("09:00", "11:00"))
+  }) fails CostError.no_rate("a")
 }
 
 test "a booking is priced at the rate in force when it starts" {

@@ -2,6 +2,7 @@
 import random { Rng }
 import time { Date }
 import ./billing { settle }
+import ./costs { full_costs }
 import ./ledger { Ledger }
 import ./model { Model, cents_due, has_bookings }
 import ./records {
@@ -102,12 +103,18 @@ fn book_shared_time(edit rng: Rng, edit world: Records) {
   })
 }
 
+fn fault_over(session: Session) -> Fault {
+  Fault { cause: :facility, beamline: session.beamline, start: session.start, end: session.end }
+}
+
 type Step =
   | wait_a_day
   | wait_a_while
   | book_session
   | book_shared_time
   | log_fault
+  | lose_session
+  | withdraw_fault
   | set_rates
   | publish
   | retract
@@ -139,6 +146,13 @@ fn apply(edit rng: Rng, edit world: Records, edit today: Date, step: Step) {
         end: start + 1s * pick(edit rng, [1, 60 * rng.between(1, 30), rng.between(1, 1800)]),
       })
     }
+    :lose_session => {
+      // This takes all of the session, or leaves it its first minute.
+      lost = fault_over(world.sessions[at])
+      start = lost.start + 1s * pick(edit rng, [0, 0, 59, 60])
+      if start < lost.end { world.faults.push(Fault { ..lost, start }) }
+    }
+    :withdraw_fault => _ = world.faults.pop()
     :set_rates => {
       from = if rng.chance(0.3) { first_day().start_of_day() } else { draw_moment(edit rng) }
       rates = draw_rates(edit rng, pick(edit rng, beamlines), from)
@@ -258,4 +272,15 @@ test "they match through long histories too" {
   var rng = random.new(each(0..50))
   steps = List.filled_by(30, _ => pick(edit rng, Step.all))
   play(edit rng, steps)
+}
+
+test "a session that's lost costs nothing, and no other bill changes" (seed: u64) {
+  var rng = random.new(seed), today = after(first_day(), 4)
+  var world = draw_records(edit rng, edit today)
+  before = full_costs(world, today)
+  lost = pick(edit rng, world.sessions)
+  world.faults.push(fault_over(lost))
+  costs = full_costs(world, today)
+  expect costs[lost.id].total == 0
+  for id, bill in before { expect id == lost.id or costs[id] == bill }
 }

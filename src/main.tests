@@ -9,6 +9,9 @@ const sample: [u8] = embed "../sample/records.json"
 // The first version of the program wrote this. Don't write it afresh to get a test to pass.
 const saved_ledger: [u8] = embed "../sample/ledger.json"
 
+// A version that still charged a wholly lost session for its shares wrote this, for plasma-1.
+const lost_session_ledger: [u8] = embed "../sample/ledger-lost-session.json"
+
 fn with_tool(scene: fn()) {
   scenarios.run(main, autostart: false, files: [("records", sample)], scene)
 }
@@ -212,6 +215,109 @@ test "a beamline may have rates for a session to come, or for shared time alone"
       2027-04-05        308  Okafor     foil-1    foil
 
       """
+  })
+}
+
+// Returns a fault on the north beamline, between two times on the day of the sample's sessions.
+fn fault_json(cause: Str, start: Str, end: Str) -> Text {
+  """
+    \{"cause": "{cause}", "beamline": "north",
+    "start": "2026-03-02T{start}Z", "end": "2026-03-02T{end}Z"}
+    """
+}
+
+fn everywhere(fault: Str) -> Text { fault.replace(`"beamline": "north",`, "") }
+
+test "a session that's wholly lost shows as 0.00, and gets no invoice" with scenarios {
+  with_tool(() => {
+    write_file("records", adding(sample, "faults", [
+      everywhere(fault_json("facility", "09:00:00", "13:00:00")),
+      fault_json("facility", "15:00:00", "18:00:00"),
+    ]))
+
+    expect run_command("preview records --on 2026-09-02").stdout == """
+      This is a preview. Nothing has been issued.
+
+      == Sessions on 2026-09-02 ==
+      Session   Team       Full cost  Verdict     Withheld
+      shock-1   Okafor          0.00  free
+      shock-2   Okafor      7,765.00  chargeable  alloy is kept private
+      plasma-1  Lindqvist       0.00  chargeable  wakefield missed its deadline
+
+      == Invoices and refunds ==
+      Invoice 1, 2026-09-02, to Okafor for session shock-2
+      Reason: alloy is kept private
+      Minutes of                Booked  Lost  Charged  Per hour    Amount
+      beam shock-2                 120    20      100  4,200.00  7,000.00
+      setup alignment              120     0       27    900.00    405.00
+      calibration energy-check      45     0       18  1,200.00    360.00
+      Total                                                      7,765.00
+
+      == Approaching deadlines ==
+      None.
+
+      """
+  })
+}
+
+test "a session is invoiced for its last minute, and refunded once that's lost" with scenarios {
+  with_ledger(() => {
+    bill = """
+      Minutes of                Booked  Lost  Charged  Per hour    Amount
+      beam plasma-1                180   179        1  4,200.00     70.00
+      setup alignment              120     0       40    900.00    600.00
+      calibration energy-check      45     0       27  1,200.00    540.00
+      Total                                                      1,210.00
+      """
+    nearly_lost = adding(sample, "faults", [
+      everywhere(fault_json("facility", "15:10:00", "17:59:00")),
+      fault_json("team", "17:59:00", "18:00:00"),
+    ])
+
+    write_file("records", nearly_lost)
+    expect run_command("issue records --ledger ledger --on 2026-09-02").stdout.contains("""
+      Invoice 2, 2026-09-02, to Lindqvist for session plasma-1
+      Reason: wakefield missed its deadline
+      {bill}
+      """)
+
+    // A run that's refused issues no refund either, so an earlier day can still be settled.
+    lost = adding(nearly_lost, "faults", [fault_json("facility", "17:59:20", "17:59:21")])
+    write_file("records", adding(lost, "rate_tables", [rates_json("North", "2026-03-01", 5100)]))
+    expect run_command("issue records --ledger ledger --on 2026-09-10")
+      == refusal("a rate table is for North, which has no bookings")
+
+    write_file("records", lost)
+    expect run_command("issue records --ledger ledger --on 2026-09-09").stdout.contains("""
+      plasma-1  Lindqvist       0.00  chargeable  wakefield missed its deadline
+
+      == Invoices and refunds ==
+      Refund 3 of invoice 2, 2026-09-09, to Lindqvist for session plasma-1
+      Reason: the invoice has been corrected
+      {bill}
+
+      == Approaching deadlines ==
+      """)
+
+    expect run_command("issue records --ledger ledger --on 2026-11-16").stdout.contains("""
+      plasma-1  Lindqvist       0.00  free
+
+      == Invoices and refunds ==
+      None.
+      """)
+  })
+}
+
+test "an earlier version's invoice for a wholly lost session is refunded whole" with scenarios {
+  with_ledger(() => {
+    write_file("ledger", lost_session_ledger)
+    write_file("records", adding(sample, "faults", [
+      fault_json("facility", "15:00:00", "18:00:00"),
+    ]))
+    printed = run_command("issue records --ledger ledger --on 2026-09-03 --json").stdout
+    [:refund(refund)] = json.decode<Statement>(printed).issued else panic("only a refund is due")
+    expect refund.invoice == 2 and refund.reason == :corrected and refund.bill.total == 1140
+    expect headings("issue records --ledger ledger") == []
   })
 }
 

@@ -123,12 +123,11 @@ fn share_of(world: Records, shared: SharedTime, session: Session) -> Line {
 
 fn bill_of(world: Records, session: Session, today: Date) -> Bill? {
   if not has_ended(session.end, today) { return none }
-  var lines: List<Line> = [
-    whole_line(world, session.id, :beam, session.beamline, session.start, session.end),
-  ]
-
+  beam = whole_line(world, session.id, :beam, session.beamline, session.start, session.end)
+  is_wholly_lost = beam.lost_minutes == beam.booked_minutes
+  var lines: List<Line> = [beam]
   for shared in world.shared_time.sorted_by(it => it.id[..]).sorted_by(it => it.start) {
-    if has_ended(shared.end, today) and shared.sessions.has(session.id) {
+    if not is_wholly_lost and has_ended(shared.end, today) and shared.sessions.has(session.id) {
       lines.push(share_of(world, shared, session))
     }
   }
