@@ -18,6 +18,13 @@ pub spec fn minutes_lost(records: Records, beamline: Name, start: Moment, end: M
     .count(minute => is_down(records.faults, beamline, minute))
 }
 
+// The facility's faults touched every minute that the session booked.
+pub spec fn is_wholly_lost(session: Session, records: Records) -> Bool {
+  every minute in minute_of(session.start)..minute_of(session.end) {
+    is_down(records.faults, session.beamline, minute)
+  }
+}
+
 pub spec fn rate_for(rates: RateTable, work: Work) -> Amount {
   match work {
     :beam => rates.beam
@@ -124,11 +131,15 @@ pub spec fn are_shares(
     }
 }
 
-// The lines are the session's beam time and then its shares.
+// The lines are the session's beam time and then its shares, unless it's wholly lost.
 pub spec fn are_lines_for(lines: [Line], session: Session, records: Records, day: Date) -> Bool {
   lines.size > 0
     and is_beam_line(lines[0], session, records)
-    and are_shares(lines[1..], records.shared_time, session.id, records, day)
+    and if is_wholly_lost(session, records) {
+      lines.size == 1
+    } else {
+      are_shares(lines[1..], records.shared_time, session.id, records, day)
+    }
 }
 
 pub spec fn is_bill_for(bill: Bill, session: Session, records: Records, day: Date) -> Bool {
@@ -185,4 +196,24 @@ pub spec fn minutes_charged(lines: [Line], booking: Name) -> Int {
 
 pub spec fn minutes_on(bill: Bill?, booking: Name) -> Int {
   if bill is some(it) { minutes_charged(it.lines, booking) } else { 0 }
+}
+
+// Whether there's a bill, and its beam line charges for at least a minute.
+pub spec fn has_beam(bill: Bill?) -> Bool {
+  bill is some(it) and it.lines.size > 0 and it.lines[0].charged_minutes > 0
+}
+
+pub proof fn wholly_lost_means_no_minute_is_left(session: Session, records: Records) {
+  claim is_wholly_lost(session, records)
+    == (minutes_lost(records, session.beamline, session.start, session.end)
+      == minutes_between(session.start, session.end))
+
+  minutes = range_list(minute_of(session.start), minute_of(session.end))
+  prove minutes.size == minutes_between(session.start, session.end)
+  prove every minute in minute_of(session.start)..minute_of(session.end) {
+    minutes[minute - minute_of(session.start)] == minute
+  }
+
+  prove is_wholly_lost(session, records)
+    == minutes.all(minute => is_down(records.faults, session.beamline, minute))
 }

@@ -5,8 +5,8 @@ part proofs/billing
 import json { Json }
 import time { Date }
 import ./bill_rules {
-  can_be_costed, has_ended, is_bill_for, minutes_between, minutes_charged, minutes_lost, minutes_on,
-  minutes_to_share,
+  can_be_costed, has_beam, has_ended, is_bill_for, is_wholly_lost, minutes_between, minutes_charged,
+  minutes_lost, minutes_on, minutes_to_share,
 }
 import ./bills { Bill }
 import ./costs { full_costs }
@@ -172,6 +172,16 @@ pub fn settle(edit ledger: Ledger, records: Records, day: Date) -> Statement {
     }
   }
 
+  // A session that got no beam because of the facility's faults has no open invoice and no cost.
+  claim if succeeds {
+    every i, it in records.sessions {
+      if is_wholly_lost(it, records) {
+        not ledger.open_invoices.has(it.id)
+          and if has_ended(it.end, day) { result.sessions[i].full_cost == 0 }
+      }
+    }
+  }
+
   // No booking is invoiced for more minutes than it had, less those that faults took.
   claim if succeeds {
     every it in records.sessions {
@@ -238,6 +248,7 @@ pub fn settle(edit ledger: Ledger, records: Records, day: Date) -> Statement {
     settle_session(edit ledger, session, costs.get(session.id), published, day)
   }
 
+  proof only_beam_is_invoiced(ledger.open_invoices, costs, records, day)
   proof invoices_add_up(ledger.open_invoices, costs, records, day)
 
   Statement {

@@ -4,9 +4,9 @@ part proofs/costs
 import time { Date }
 import ./beamlines { Beamline, are_beamlines_of, beamlines_in }
 import ./bill_rules {
-  are_shares, can_be_costed, describes, has_ended, has_price, has_shared_prices, is_bill_for,
-  is_priced, is_rate_at, is_share, minutes_lost, minutes_booked_by, minutes_charged, minutes_on,
-  minutes_to_share,
+  are_shares, can_be_costed, describes, has_beam, has_ended, has_price, has_shared_prices,
+  is_bill_for, is_priced, is_rate_at, is_share, minutes_lost, minutes_booked_by, minutes_charged,
+  minutes_on, minutes_to_share, wholly_lost_means_no_minute_is_left,
 }
 import ./bills { Bill, Line }
 import ./periods { Period }
@@ -46,12 +46,12 @@ pub fn full_costs(records: Records, day: Date) -> Map<Name, Bill> {
   }
 
   // The bills of the sessions that were served have all of the minutes between them, apart from
-  // the shares of sessions that aren't over.
+  // the shares of sessions that aren't over or are wholly lost.
   claim if succeeds {
     every shared in records.shared_time {
       billed = shared.sessions.sum(id => minutes_on(result.get(id), shared.id))
       billed <= minutes_to_share(records, shared)
-        and if has_ended(shared.end, day) and shared.sessions.all(id => result.has(id)) {
+        and if has_ended(shared.end, day) and shared.sessions.all(id => has_beam(result.get(id))) {
           billed == minutes_to_share(records, shared)
         }
     }
@@ -65,7 +65,11 @@ pub fn full_costs(records: Records, day: Date) -> Map<Name, Bill> {
     invariant every id, bill in costs {
       every shared in records.shared_time {
         minutes_charged(bill.lines, shared.id)
-          == minutes_charged(lines_of(shares_by_session, id), shared.id)
+          == if has_beam(bill) {
+            minutes_charged(lines_of(shares_by_session, id), shared.id)
+          } else {
+            0
+          }
       }
     }
 
@@ -79,6 +83,8 @@ pub fn full_costs(records: Records, day: Date) -> Map<Name, Bill> {
       lines.extend(its_shares)
     }
 
+    proof wholly_lost_means_no_minute_is_left(session, records)
+    prove beam.charged_minutes == 0 or lines[1..] == lines_of(shares_by_session, session.id)
     costs[session.id] =
       Bill.of(session.id, session.team, lines) else fail CostError.too_large(session.id)
   }
@@ -86,7 +92,7 @@ pub fn full_costs(records: Records, day: Date) -> Map<Name, Bill> {
   prove every shared in records.shared_time {
     billed = shared.sessions.sum(id => minutes_on(costs.get(id), shared.id))
     billed <= minutes_handed_out(shares_by_session, shared)
-      and if shared.sessions.all(id => costs.has(id)) {
+      and if shared.sessions.all(id => has_beam(costs.get(id))) {
         billed == minutes_handed_out(shares_by_session, shared)
       }
   }

@@ -16,6 +16,26 @@ spec fn are_invoices_from(
   }
 }
 
+// A bill with no beam comes to zero, so it's on no open invoice.
+proof fn only_beam_is_invoiced(
+  open: Map<Name, Invoice>,
+  costs: Map<Name, Bill>,
+  records: Records,
+  day: Date,
+) {
+  require are_invoices_from(open, costs, records, day)
+  require every _, invoice in open { invoice.bill.total > 0 }
+
+  claim every id, _ in open { has_beam(costs.get(id)) }
+
+  prove every it in records.sessions {
+    is_wholly_lost(it, records)
+      == (minutes_lost(records, it.beamline, it.start, it.end) == minutes_between(it.start, it.end))
+  } by {
+    bill_rules.wholly_lost_means_no_minute_is_left(it, records)
+  }
+}
+
 proof fn invoices_add_up(
   open: Map<Name, Invoice>,
   costs: Map<Name, Bill>,
