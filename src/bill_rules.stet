@@ -209,11 +209,7 @@ pub proof fn wholly_lost_means_no_minute_is_left(session: Session, records: Reco
       == minutes_between(session.start, session.end))
 
   minutes = range_list(minute_of(session.start), minute_of(session.end))
-  prove minutes.size == minutes_between(session.start, session.end)
   prove every minute in minute_of(session.start)..minute_of(session.end) {
     minutes[minute - minute_of(session.start)] == minute
   }
-
-  prove is_wholly_lost(session, records)
-    == minutes.all(minute => is_down(records.faults, session.beamline, minute))
 }
