@@ -88,9 +88,11 @@ bill is, and src/record_rules.stet what consistent records are.
   amount is the charged minutes at that rate, rounded down to the cent, and the total is their sum.
 - **Faults.** The beam line charges exactly the minutes that no fault of the facility's touched,
   however the faults overlap. Shared time has its faults taken off before it's divided.
+- **Lost sessions.** If the facility's faults touched every minute of a session, it has no open
+  invoice afterward, and its full cost is zero once it's over.
 - **Shares.** Each is less than a minute from its exact proportion of the booked time of all the
-  sessions served, free ones included. Once the shared time is over and all of those are invoiced,
-  the shares add up to exactly its minutes less its faults.
+  sessions served, free and lost ones included. Once the shared time is over and all of those are
+  invoiced, the shares add up to exactly its minutes less its faults.
 - **Nothing twice.** Between them, the open invoices never charge a booking for more than its
   minutes less its faults. A second run with the same records and day issues nothing.
 - **Reasons.** Each new document has the day's date. An invoice names just the datasets that are
@@ -98,11 +100,11 @@ bill is, and src/record_rules.stet what consistent records are.
 - **The statement.** It has each session's verdict and full cost, and exactly the new documents. Its
   deadlines are each awaited dataset once and nothing else, soonest first.
 - **Refusals.** Records are refused as contradictory exactly when they break a rule in
-  src/record_rules.stet, such as by a repeated id or a minute of a beamline that's booked twice.
-  Others are refused for the ledger's sake exactly when it has a later document, or an open invoice
-  for a session that they lack. The rest are refused only if a booking that's over has no rate, or
-  could cost too much to count. A refusal leaves the ledger as it was, and any other run only adds
-  documents to it.
+  src/record_rules.stet, such as by a repeated id, a minute of a beamline that's booked twice or
+  rates for a beamline with no bookings. Others are refused for the ledger's sake exactly when it
+  has a later document, or an open invoice for a session that they lack. The rest are refused only
+  if a booking that's over has no rate, or could cost too much to count. A refusal leaves the ledger
+  as it was, and any other run only adds documents to it.
 
 Of the command, it's proved that `preview` and `history` write no file, and that `issue` returns its
 statement to be printed only once its update of the ledger file has succeeded. `issue` settles only
@@ -120,7 +122,8 @@ its refunds, is that session's one open invoice or nothing.
 The proofs stop short of these.
 
 - Which sessions get the odd minutes of shared time, and the order of the shares on a bill. So it's
-  only tested that the order of the records never changes a bill.
+  only tested that the order of the records never changes a bill, and that losing a session
+  moves not even an odd minute onto another's.
 - That `settle` doesn't panic, as it would if the ledger's check failed, and that a refusal names
   the right record.
 - Reading and writing JSON, the text of statements and refusals, and the rest of the command,
@@ -128,10 +131,10 @@ The proofs stop short of these.
 - That another project can add the library and run the example above, and how long a run takes.
 
 Generated histories are compared with a minute-by-minute model, on every line of every statement.
-They have ties, bookings at midnight and still to come, changes of rate, faults with seconds,
-publications and corrections, and each step is run again with the records shuffled. `issue` is
-tested against crashes, power cuts, lost output and runs at the same time, and on
-sample/ledger.json, which an earlier version wrote.
+They have ties, bookings at midnight and still to come, changes of rate, faults with seconds, lost
+sessions, publications and corrections, and each step is run again with the records shuffled.
+`issue` is tested against crashes, power cuts, lost output and runs at the same time, and on the two
+ledgers in sample/, which earlier versions wrote.
 
 Time and memory grow in step with the records, for a given number of beamlines. Invoicing 300,000
 sessions with 100,000 faults takes about four seconds and 1 GB, or 2.5 GB with `--json`.
