@@ -1,12 +1,14 @@
 # Notes
 
 ## Open questions
-None.
+- Should a bill have its Part line when the part is under the whole, but happens to come to the full
+  cost? That takes a session whose other minutes were all lost, and that has no shares to pay. For
+  now it does: "the whole" is read as all of the taken minutes, and not as an amount.
 
 ## Rules that must always hold
 1. A session stays free only while each of its required datasets is published or within its
    deadline. A team that keeps its promise isn't charged.
-2. The shares of a setup or a calibration add up to exactly its minutes. A team pays only for its
+2. The shares of a setup or a calibration add up to exactly its minutes. A team pays at most for its
    own share, and never for that of a session that stays free or is wholly lost.
 3. No minute is billed twice, however often the billing is run.
 4. Time lost to the facility's own faults is never charged.
@@ -14,12 +16,28 @@ None.
 6. A session that got no beam because of the facility's faults is never left with an open invoice,
    and no other session pays more for that.
 7. No invoice is issued from records that have rates for a beamline with no bookings.
+8. Publishing a dataset never raises what a team pays, and what one session withholds never changes
+   another's bill.
+9. No session is charged more than its full cost. Withholding every required dataset costs exactly
+   that, unless one of them is wholly lost.
+10. Records without `taken` are billed by the whole session, with no part and no `partly_published`
+    refund. Ledgers from earlier versions open, and nothing in them is reissued for lack of a part.
 
 ## Other rules
-- One withheld dataset costs its whole session, with its shares of setup and calibration. The team's
-  other sessions stay free.
-- A late publication is refunded in full, however late, once none of the session's required datasets
-  is withheld.
+- A dataset was taken in the stretches of its `taken`, or else in its whole session. Stretches are
+  in whole minutes, may overlap and come in any order.
+- Each minute of a session counts once, lost or not. It's taken if a required dataset was taken in
+  it, and otherwise spare. It's withheld if a withheld dataset was, even alongside a published one.
+- A dataset is wholly lost if the facility's faults took its every minute. It then adds no withheld
+  minutes, but still counts toward the taken ones, and is still listed as withheld.
+- A session's part is its withheld minutes over its taken minutes. It pays for the withheld minutes
+  that weren't lost, that part of the spare ones that weren't lost, and that part of each share.
+  Each is rounded down to a minute, a share is listed even at zero, and the facility bears the rest.
+- With no withheld minutes there's nothing to pay, even if the session is chargeable.
+- A bill shows its withheld and taken minutes, on its invoice and its refund, unless they're equal.
+- A session's Charge is the total of its open invoice after the run, or 0.00 if it has none. It's
+  left out until the session is over.
+- A late publication is refunded, however late. Whatever is still withheld is invoiced afresh.
 - A session with no required dataset is free. A team that pays from the start needs a dataset that's
   marked as kept private.
 - A deadline includes its own day. A session is chargeable from the day after, or from the day that
@@ -35,11 +53,16 @@ None.
 - A day before the ledger's last document is refused, in a preview too.
 - Each invoice is for one session, and none is issued for a total of zero.
 - An invoice is never amended. If a late fault, a new rate, a later calibration or any other change
-  alters its lines or its team, it's refunded whole and a new one is issued.
+  alters its lines, its team or the two numbers of its part, it's refunded whole and whatever is due
+  is invoiced afresh. Otherwise it stands, even if other datasets are now the withheld ones. A bill
+  for the whole has no such numbers, so it stands if just its taken minutes change.
 - Extending a deadline, withdrawing a declaration or marking a dataset as not required refunds the
   invoice if that leaves nothing withheld.
 - A refund's reason is `published` if the session is free again and any dataset that its invoice
-  named has been published, `waived` if it's free again otherwise, and `corrected` if it isn't free.
+  named has been published, and `waived` if it's free again otherwise.
+- If the session isn't free, the reason is `partly_published` if one of its datasets that the invoice
+  named has been published, and was taken in a minute in which no dataset that's now withheld, lost
+  or not, was taken. That holds whatever else has changed. Otherwise it's `corrected`.
 - A refund doesn't depend on payment, which isn't recorded.
 - Records that lack a session with an open invoice are refused. `issue` never creates a ledger.
 - A booking is priced at its own beamline's rates when it starts. Every booking that's over needs a
@@ -57,7 +80,7 @@ None.
   Times are cut to the microsecond. A fault that a team caused is still charged.
 - A session is wholly lost if the facility's faults, one or several, take every minute that it
   booked. Its full cost is then 0.00, and its shares stay with the facility. If even one minute is
-  left, it pays for that minute and its whole shares.
+  left, its full cost has that minute and its whole shares.
 - Being wholly lost doesn't change a session's verdict, withheld datasets or deadlines, so it can be
   chargeable with nothing to pay. The next run refunds any invoice that it has open, and it's
   invoiced afresh if the fault is withdrawn.
@@ -70,3 +93,5 @@ None.
 - They're also refused for a rate table whose beamline has no session and no shared time, whatever
   the day and the table's start. A booking that's still to come counts. The refusal names the
   beamline as the table spells it.
+- They're refused for an empty `taken`, a stretch that doesn't end after it starts, or one that
+  reaches outside its session, even if the dataset isn't required. The last names the dataset.
