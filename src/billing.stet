@@ -33,6 +33,7 @@ pub data Assessment {
   verdict: Verdict,
   withheld: List<Withheld>,
   full_cost: Amount?,  // None until the session is over.
+  charge: Amount?,     // The total of its open invoice, or zero. None until the session is over.
 }
 
 pub type Verdict = not_over | free | chargeable
@@ -102,12 +103,15 @@ pub spec fn is_assessment(
   it: Assessment,
   session: Session,
   cost: Bill?,
+  open: Invoice?,
   published: Set<Name>,
   day: Date,
 ) -> Bool {
   it.session == session.id
     and it.team == session.team
     and it.full_cost == cost?.total
+    and (it.charge is not none) == has_ended(session.end, day)
+    and (if it.charge is some(charge) { charge == (open?.bill.total else 0) })
     and names_breaches(it.withheld, session, published, day)
     and match it.verdict {
       :not_over => not has_ended(session.end, day)
@@ -217,7 +221,8 @@ pub fn settle(edit ledger: Ledger, records: Records, day: Date) -> Statement {
 
   claim if succeeds {
     result.sessions.size == records.sessions.size and every i, it in records.sessions {
-      is_assessment(result.sessions[i], it, full_costs(records, day).get(it.id), out, day)
+      cost = full_costs(records, day).get(it.id)
+      is_assessment(result.sessions[i], it, cost, ledger.open_invoices.get(it.id), out, day)
     }
   }
 
@@ -254,7 +259,13 @@ pub fn settle(edit ledger: Ledger, records: Records, day: Date) -> Statement {
   Statement {
     date: day,
     sessions: records.sessions.map(
-      session => assess(session, costs.get(session.id), published, day)
+      session => assess(
+        session,
+        costs.get(session.id),
+        ledger.open_invoices.get(session.id),
+        published,
+        day,
+      )
     ),
     issued: copy ledger.documents[first_new..],
     deadlines: approaching(records.sessions, published, day),
@@ -326,7 +337,13 @@ fn why_free(invoice: Invoice, published: Set<Name>) -> RefundReason {
   if invoice.withheld.any(it => published.has(it.dataset)) { :published } else { :waived }
 }
 
-fn assess(session: Session, cost: Bill?, published: Set<Name>, day: Date) -> Assessment {
+fn assess(
+  session: Session,
+  cost: Bill?,
+  open: Invoice?,
+  published: Set<Name>,
+  day: Date,
+) -> Assessment {
   withheld = withheld_datasets(session, published, day)
   Assessment {
     session: session.id,
@@ -340,5 +357,6 @@ fn assess(session: Session, cost: Bill?, published: Set<Name>, day: Date) -> Ass
     },
     withheld,
     full_cost: cost?.total,
+    charge: if cost is none { none } else { open?.bill.total else 0 },
   }
 }

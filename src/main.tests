@@ -43,6 +43,15 @@ test "--json prints the statement, and --within limits its deadlines" with scena
   })
 }
 
+test "--json has each session's charge once it's over" with scenarios {
+  with_tool(() => {
+    expect not run_command("preview records --on 2026-03-02 --json").stdout.contains("charge")
+    printed = json.parse(run_command("preview records --on 2026-06-01 --json").stdout)
+    expect printed.at("sessions").items().map(it => "{it.at("charge").decode<records.Amount>()}")
+      == ["0.00", "7765.00", "0.00"]
+  })
+}
+
 test "bad records exit with 1, and a missing file with 2" with scenarios {
   with_tool(() => {
     write_file("bad", sample.replace(`["iron"]`, `["tin"]`))
@@ -193,11 +202,11 @@ test "a beamline may have rates for a session to come, or for shared time alone"
       This is a preview. Nothing has been issued.
 
       == Sessions on 2026-06-01 ==
-      Session   Team       Full cost  Verdict     Withheld
-      foil-1    Okafor                not over
-      shock-1   Okafor     17,595.00  free
-      shock-2   Okafor      8,365.00  chargeable  alloy is kept private
-      plasma-1  Lindqvist  12,690.00  free
+      Session   Team       Full cost    Charge  Verdict     Withheld
+      foil-1    Okafor                          not over
+      shock-1   Okafor     17,595.00      0.00  free
+      shock-2   Okafor      8,365.00  8,365.00  chargeable  alloy is kept private
+      plasma-1  Lindqvist  12,690.00      0.00  free
 
       == Invoices and refunds ==
       Invoice 1, 2026-06-01, to Okafor for session shock-2
@@ -239,10 +248,10 @@ test "a session that's wholly lost shows as 0.00, and gets no invoice" with scen
       This is a preview. Nothing has been issued.
 
       == Sessions on 2026-09-02 ==
-      Session   Team       Full cost  Verdict     Withheld
-      shock-1   Okafor          0.00  free
-      shock-2   Okafor      7,765.00  chargeable  alloy is kept private
-      plasma-1  Lindqvist       0.00  chargeable  wakefield missed its deadline
+      Session   Team       Full cost    Charge  Verdict     Withheld
+      shock-1   Okafor          0.00      0.00  free
+      shock-2   Okafor      7,765.00  7,765.00  chargeable  alloy is kept private
+      plasma-1  Lindqvist       0.00      0.00  chargeable  wakefield missed its deadline
 
       == Invoices and refunds ==
       Invoice 1, 2026-09-02, to Okafor for session shock-2
@@ -289,7 +298,7 @@ test "a session is invoiced for its last minute, and refunded once that's lost" 
 
     write_file("records", lost)
     expect run_command("issue records --ledger ledger --on 2026-09-09").stdout.contains("""
-      plasma-1  Lindqvist       0.00  chargeable  wakefield missed its deadline
+      plasma-1  Lindqvist       0.00      0.00  chargeable  wakefield missed its deadline
 
       == Invoices and refunds ==
       Refund 3 of invoice 2, 2026-09-09, to Lindqvist for session plasma-1
@@ -300,7 +309,7 @@ test "a session is invoiced for its last minute, and refunded once that's lost" 
       """)
 
     expect run_command("issue records --ledger ledger --on 2026-11-16").stdout.contains("""
-      plasma-1  Lindqvist       0.00  free
+      plasma-1  Lindqvist       0.00      0.00  free
 
       == Invoices and refunds ==
       None.

@@ -193,6 +193,7 @@ fn Model.settle_session(edit self, world: Records, session: Session, today: Date
     verdict: if cost is none { :not_over } else if is_free { :free } else { :chargeable },
     withheld: breaches,
     full_cost: cost?.total,
+    charge: cost.map(_ => @unrefunded(session)?.bill.total else 0),
   }
 }
 

@@ -27,11 +27,13 @@ fn sessions_text(sessions: [Assessment]) -> Text {
     it.session,
     it.team,
     it.full_cost.map(money) else "",
+    it.charge.map(money) else "",
     verdict_text(it.verdict),
     withheld_text(it.withheld),
   ])
 
-  table_text(["Session", "Team", "Full cost", "Verdict", "Withheld"], rows, [:left, :left, :right])
+  header = ["Session", "Team", "Full cost", "Charge", "Verdict", "Withheld"]
+  table_text(header, rows, [:left, :left, :right, :right])
 }
 
 fn deadlines_text(deadlines: [Deadline]) -> Text {

@@ -19,9 +19,9 @@ test "a statement shows the sessions, the invoices and the deadlines" {
   var ledger = Ledger.new()
   expect statement_text(settle(edit ledger, change_of_mind(), day("2026-04-01"))) == """
     == Sessions on 2026-04-01 ==
-    Session  Team  Full cost  Verdict     Withheld
-    a        ada    1,220.00  chargeable  a-data is kept private
-    b        bo       660.00  free
+    Session  Team  Full cost    Charge  Verdict     Withheld
+    a        ada    1,220.00  1,220.00  chargeable  a-data is kept private
+    b        bo       660.00      0.00  free
 
     == Invoices and refunds ==
     Invoice 1, 2026-04-01, to ada for session a
@@ -61,9 +61,9 @@ test "a refund that isn't for publication says why" {
 test "a session's row says if it isn't over, or has missed its deadline" {
   var ledger = Ledger.new()
   expect statement_text(settle(edit ledger, two_teams(), day("2026-03-02"))).lines()[2]
-    == "a        ada              not over"
+    == "a        ada                      not over"
   expect statement_text(settle(edit ledger, two_teams(), day("2026-09-02"))).lines()[2]
-    == "a        ada    1,320.00  chargeable  a-data missed its deadline"
+    == "a        ada    1,320.00  1,320.00  chargeable  a-data missed its deadline"
 }
 
 test "an empty section says so" {
