@@ -27,6 +27,8 @@ pub type Records = records.Records
 pub type RateTable = records.RateTable
 pub type Session = records.Session
 pub type Dataset = records.Dataset
+pub type Stretch = records.Stretch
+pub type Stretches = records.Stretches
 pub type SharedTime = records.SharedTime
 pub type Fault = records.Fault
 pub type Publication = records.Publication

@@ -37,6 +37,15 @@ pub spec fn has_sound_datasets(sessions: [Session]) -> Bool {
   }
 }
 
+// Every dataset was taken during its session, whether or not it's required.
+pub spec fn has_stretches_inside(session: Session) -> Bool {
+  every dataset in session.datasets {
+    if dataset.taken is some(stretches) {
+      every it in stretches { session.start <= it.start and it.end <= session.end }
+    }
+  }
+}
+
 pub spec fn is_taken_by(day: Date, dataset: Name, sessions: [Session]) -> Bool {
   any session in sessions {
     session.datasets.any(it => it.id == dataset) and can_follow(day, session)
@@ -85,6 +94,7 @@ pub spec fn is_consistent(records: Records) -> Bool {
   can_be_apportioned(records)
     and has_no_overlap(records)
     and has_sound_datasets(records.sessions)
+    and records.sessions.all(session => has_stretches_inside(session))
     and has_sound_publications(records)
     and has_sound_beamlines(records)
 }

@@ -44,7 +44,14 @@ pub data Dataset {
   deadline: Date,  // The last day on which a publication is in time.
   is_required: Bool = true,
   kept_private_on: Date? = none,  // The day on which the team said that it won't publish.
+  taken: Stretches? = none,       // A dataset with none took its whole session.
 }
+
+// Stretches may overlap, and come in any order.
+pub type Stretches = List<Stretch> where it.size > 0, "must have a stretch"
+
+pub data Stretch { start: BookedTime, end: BookedTime }
+  where start < end, "must end after it starts"
 
 pub type Work = beam | setup | calibration
 pub type SharedWork = Work where it != :beam, "must be setup or calibration"

@@ -27,6 +27,21 @@ test "a session lasts a whole number of minutes, and at least one" {
     == `"sessions[0].start": must be a whole minute`
 }
 
+fn with_stretches(stretches: Str) -> Text {
+  with_session("2026-03-02T09:00:00Z", "2026-03-02T10:00:00Z")
+    .replace(`"id":"d1"`, `"id":"d1","taken":[` + stretches + "]")
+}
+
+test "a dataset's stretches are in whole minutes, and neither they nor their list can be empty" {
+  stretch = `{"start":"2026-03-02T09:10:00Z","end":"2026-03-02T09:11:00Z"}`
+  expect refusal(with_stretches(stretch)) == "accepted"
+  expect refusal(with_stretches("")) == `"sessions[0].datasets[0].taken": must have a stretch`
+  expect refusal(with_stretches(stretch.replace("09:11", each("09:10", "09:09"))))
+    == `"sessions[0].datasets[0].taken[0]": must end after it starts`
+  expect refusal(with_stretches(stretch.replace("09:11:00", "09:11:30")))
+    == `"sessions[0].datasets[0].taken[0].end": must be a whole minute`
+}
+
 test "a misspelled field is refused" {
   expect Records.from_json(`{"fault":[]}`) fails json.Error { .. }
 }

@@ -1,6 +1,6 @@
 // Short ways for tests to write records.
 import time { Date }
-import ./records { Dataset, Fault, Publication, RateTable, Records, Session, SharedTime }
+import ./records { Dataset, Fault, Publication, RateTable, Records, Session, SharedTime, Stretch }
 
 pub fn day(text: Str) -> Date { Date.parse(text) else panic("{text} isn't a date") }
 
@@ -11,6 +11,8 @@ pub fn at(clock: Str) -> Moment {
 
 // Returns a required dataset whose deadline is 1 September 2026.
 pub fn dataset(id: Str) -> Dataset { Dataset { id, deadline: day("2026-09-01") } }
+
+pub fn stretch(start: Str, end: Str) -> Stretch { Stretch { start: at(start), end: at(end) } }
 
 // Returns a session on the north beamline, whose one dataset is named ID-data.
 pub fn session(id: Str, team: Str, start: Str, end: Str) -> Session {

@@ -3,7 +3,7 @@ import time { Date }
 import ./periods { Period }
 import ./record_rules {
   datasets_in, has_no_overlap, has_sound_beamlines, has_sound_datasets, has_sound_publications,
-  has_unique_booking_ids, is_consistent, is_taken_by, lists_sessions_once,
+  has_stretches_inside, has_unique_booking_ids, is_consistent, is_taken_by, lists_sessions_once,
 }
 import ./records { Dataset, Name, Records, Session }
 
@@ -18,6 +18,7 @@ pub type Problem =
   | unknown_beamline(Name)
   | unbooked_beamline(Name)
   | deadline_too_early(dataset: Name)
+  | taken_outside_session(dataset: Name)
   | published_too_early(publication: Name, dataset: Name)
   | double_booked(Name, Name)
 
@@ -35,6 +36,7 @@ pub Problem is Shown {
       :unknown_beamline(beamline) => "a fault is on {beamline}, which has no rate table"
       :unbooked_beamline(beamline) => "a rate table is for {beamline}, which has no bookings"
       :deadline_too_early(dataset) => "the deadline of {dataset} is before its session"
+      :taken_outside_session(dataset) => "a stretch of {dataset} reaches outside its session"
       :published_too_early(publication, dataset) =>
         "{publication} came out before {dataset} was taken"
       :double_booked(first, second) => "{first} and {second} overlap on the same beamline"
@@ -48,6 +50,7 @@ pub fn validate(records: Records) fails Problem {
   validate_bookings(records)
   validate_shared_time(records)
   validate_datasets(records)
+  validate_stretches(records.sessions)
   validate_beamlines(records)
 }
 
@@ -131,6 +134,19 @@ fn times_taken(sessions: [Session]) -> Map<Name, Moment> fails Problem {
 
 // A date has no time zone, so this allows it a day more than UTC would.
 fn is_over_by(day: Date, moment: Moment) -> Bool { time.days_between(day, time.date(moment)) > 1 }
+
+fn validate_stretches(sessions: [Session]) fails Problem {
+  claim succeeds == sessions.all(session => has_stretches_inside(session))
+
+  for session in sessions {
+    for dataset in session.datasets {
+      stretches = dataset.taken else continue
+      if stretches.any(it => it.start < session.start or session.end < it.end) {
+        fail :taken_outside_session(dataset.id)
+      }
+    }
+  }
+}
 
 fn validate_beamlines(records: Records) fails Problem {
   claim succeeds == has_sound_beamlines(records)

@@ -1,5 +1,5 @@
 import ./records { Fault, Publication, RateTable, SharedTime }
-import ./samples { at, dataset, day, fault, paper, rates, session, setup, two_teams }
+import ./samples { at, dataset, day, fault, paper, rates, session, setup, stretch, two_teams }
 
 // Returns what's said about the sample records once they've been changed.
 fn verdict(change: fn(edit Records)) -> Text {
@@ -95,6 +95,24 @@ test "a dataset can't be due or published before it's taken" {
 
   // In Hawaii, session a started on the evening of 1 March.
   expect verdict(it => it.publications.push(paper("a-data", "2026-03-01"))) == "accepted"
+}
+
+test "stretches may overlap, come in any order and fill their session" {
+  expect verdict(it => {
+    it.sessions[0].datasets[0].taken = [stretch("10:00", "11:00"), stretch("09:00", "10:30")]
+  }) == "accepted"
+}
+
+test "a stretch can't reach outside its session, even if its dataset isn't required" {
+  outside = each(stretch("08:59", "10:00"), stretch("10:00", "11:01"), stretch("11:00", "12:00"))
+  extra = Dataset {
+    ..dataset("extra"),
+    is_required: each(true, false),
+    taken: [stretch("09:00", "09:30"), outside],
+  }
+
+  expect verdict(it => it.sessions[0].datasets.push(extra))
+    == "a stretch of extra reaches outside its session"
 }
 
 type Hour = Int where 0 <= it <= 20
