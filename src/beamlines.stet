@@ -1,10 +1,10 @@
 // Each beamline's rates and outages, sorted once so that no booking has to look through them all.
 import ./faults { are_outages_on, outages_on }
-import ./periods { Outages }
+import ./periods { MinuteSet }
 import ./rates { RateHistory, is_history_of }
 import ./records { Name, Records }
 
-pub data Beamline { rates: RateHistory, outages: Outages }
+pub data Beamline { rates: RateHistory, outages: MinuteSet }
 
 // There's an entry for each beamline that has a rate table.
 pub spec fn are_beamlines_of(beamlines: Map<Name, Beamline>, records: Records) -> Bool {

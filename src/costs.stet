@@ -253,7 +253,7 @@ fn cost_of(
   per_hour = hourly_rate(rates, work)
   prove is_rate_at(per_hour, records, work, beamline, start)
   period = Period.covering(start, end)
-  lost_minutes = period.minutes_lost(its_beamline.outages)
+  lost_minutes = period.minutes_in(its_beamline.outages)
   prove lost_minutes == minutes_lost(records, beamline, start, end)
   charged_minutes = period.minutes() - lost_minutes
   Line {

@@ -1,5 +1,5 @@
 // The time that's lost to the facility's own faults.
-import ./periods { Outages, is_lost, micros_per_minute }
+import ./periods { MinuteSet, is_in, micros_per_minute }
 import ./records { Fault }
 
 // Whether a fault of the facility's stopped the beamline for any part of this minute.
@@ -12,16 +12,16 @@ pub spec fn is_down(faults: [Fault], beamline: Str, minute: Int) -> Bool {
   }
 }
 
-pub spec fn are_outages_on(outages: Outages, faults: [Fault], beamline: Str) -> Bool {
+pub spec fn are_outages_on(outages: MinuteSet, faults: [Fault], beamline: Str) -> Bool {
   every minute: Int {
-    is_lost(minute, outages.periods) == is_down(faults, beamline, minute)
+    is_in(minute, outages.periods) == is_down(faults, beamline, minute)
   }
 }
 
-pub fn outages_on(faults: [Fault], beamline: Str) -> Outages {
+pub fn outages_on(faults: [Fault], beamline: Str) -> MinuteSet {
   claim are_outages_on(result, faults, beamline)
 
-  Outages.of(faults.filter(fault => is_outage_of(fault, beamline)).map(fault => fault.period()))
+  MinuteSet.of(faults.filter(fault => is_outage_of(fault, beamline)).map(fault => fault.period()))
 }
 
 fn is_outage_of(fault: Fault, beamline: Str) -> Bool {

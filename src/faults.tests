@@ -2,7 +2,7 @@ import ./periods { Period }
 import ./samples { at, fault }
 
 fn down_from_nine_to_ten(faults: [Fault]) -> Int {
-  Period.covering(at("09:00"), at("10:00")).minutes_lost(outages_on(faults, "north"))
+  Period.covering(at("09:00"), at("10:00")).minutes_in(outages_on(faults, "north"))
 }
 
 test "a fault counts on its own beamline, or on all if it names none" {

@@ -1,4 +1,4 @@
-// Stretches of time in whole minutes, and how much of one is lost to outages.
+// Stretches of time in whole minutes, and sets of them, such as a beamline's outages.
 
 // A number of minutes since the start of 1970, in the range of a Moment.
 pub type Minute = Int where -10_000_000_000 <= it <= 10_000_000_000
@@ -28,84 +28,113 @@ pub fn Period.minutes(self) -> Int { @end - @start }
 
 pub fn Period.overlaps(self, other: Period) -> Bool { @start < other.end and other.start < @end }
 
-pub spec fn is_lost(minute: Int, outages: [Period]) -> Bool {
-  any outage in outages { outage.start <= minute < outage.end }
+pub spec fn is_in(minute: Int, periods: [Period]) -> Bool {
+  any period in periods { period.start <= minute < period.end }
 }
 
-pub spec fn count_lost(from: Int, to: Int, outages: [Period]) -> Int {
-  range_list(from, to).count(minute => is_lost(minute, outages))
+pub spec fn count_in(from: Int, to: Int, periods: [Period]) -> Int {
+  range_list(from, to).count(minute => is_in(minute, periods))
 }
 
-// Outages in order and apart, so that those in a period can be found without looking at the rest.
-pub type Outages { pub readonly periods: List<Period> }
+// The periods are in order and have gaps between them, so that those near a time can be found
+// without looking at the rest.
+pub type MinuteSet { pub readonly periods: List<Period> }
   claim are_in_order(@periods)
 
 spec fn are_in_order(periods: [Period]) -> Bool {
   every i in 0..periods.size {
-    every j in i + 1..periods.size { periods[i].end <= periods[j].start }
+    every j in i + 1..periods.size { periods[i].end < periods[j].start }
   }
 }
 
 // The periods may overlap, and come in any order.
-pub fn Outages.of(periods: [Period]) -> Outages {
-  claim every minute: Int { is_lost(minute, result.periods) == is_lost(minute, periods) }
+pub fn MinuteSet.of(periods: [Period]) -> MinuteSet {
+  claim every minute: Int { is_in(minute, result.periods) == is_in(minute, periods) }
 
   by_start = periods.sorted_by(period => period.start)
   var apart = List<Period>()
   for at, period in by_start {
-    invariant every minute: Int { is_lost(minute, apart) == is_lost(minute, by_start[..at]) }
-    invariant if apart.last() is some(last) { by_start[..at].any(it => it.end == last.end) }
+    invariant every minute: Int { is_in(minute, apart) == is_in(minute, by_start[..at]) }
+    invariant if apart.last() is some(last) { by_start[at..].all(it => last.start <= it.start) }
 
-    // Keep the part that no earlier period has covered.
-    start = if apart.last() is some(last) { max(period.start, last.end) } else { period.start }
-    if start < period.end { apart.push(Period { start, end: period.end }) }
+    if apart.last() is some(last) and period.start <= last.end {
+      apart[apart.size - 1] = Period { start: last.start, end: max(last.end, period.end) }
+    } else {
+      apart.push(period)
+    }
   }
 
-  Outages { periods: apart }
+  MinuteSet { periods: apart }
 }
 
-// Counts the minutes that fall in an outage.
-pub fn Period.minutes_lost(self, outages: Outages) -> Int {
-  claim result == count_lost(@start, @end, outages.periods)
+// Whether the set has every minute of the period. It takes one search, however long that is.
+pub fn MinuteSet.covers(self, period: Period) -> Bool {
+  claim result == every minute in period.start..period.end { is_in(minute, @periods) }
+
+  @touching(period).first() is some(it) and it.start <= period.start and period.end <= it.end
+}
+
+// Returns those of the set's periods that overlap this one.
+fn MinuteSet.touching(self, period: Period) -> [Period] {
+  claim every minute in period.start..period.end {
+    is_in(minute, result) == is_in(minute, @periods)
+  }
+
+  rest = @periods[@periods.partition_point(it => it.end <= period.start)..]
+  rest[..rest.partition_point(it => it.start < period.end)]
+}
+
+// Counts the minutes that are in the set.
+pub fn Period.minutes_in(self, set: MinuteSet) -> Int {
+  claim result == count_in(@start, @end, set.periods)
   claim 0 <= result <= @minutes()
 
-  first = outages.periods.partition_point(outage => outage.end <= @start)
-  var lost = 0
+  first = set.periods.partition_point(it => it.end <= @start)
+  var count = 0
   spec var counted_to: Int = @start
-  for at in first..outages.periods.size {
-    invariant lost == count_lost(@start, counted_to, outages.periods)
-    invariant every i in 0..at { min(outages.periods[i].end, @end) <= counted_to }
+  for at in first..set.periods.size {
+    invariant count == count_in(@start, counted_to, set.periods)
+    invariant every i in 0..at { min(set.periods[i].end, @end) <= counted_to }
 
-    outage = outages.periods[at]
-    if outage.start >= @end { break }
-    from = max(outage.start, @start)
-    to = min(outage.end, @end)
+    period = set.periods[at]
+    if period.start >= @end { break }
+    from = max(period.start, @start)
+    to = min(period.end, @end)
 
-    // No minute in the gap before this outage is lost.
-    proof count_run(@start, counted_to, from, outages.periods)
+    // No minute in the gap before this period is in the set.
+    proof count_run(@start, counted_to, from, set.periods)
 
     // Every minute inside it is.
-    proof count_run(@start, from, to, outages.periods)
-    lost += to - from
+    proof count_run(@start, from, to, set.periods)
+    count += to - from
     spec counted_to = to
   }
 
-  proof count_run(@start, counted_to, @end, outages.periods)
-  lost
+  proof count_run(@start, counted_to, @end, set.periods)
+  count
 }
 
-// A run of minutes that are all lost adds its length to the count, and one with none adds nothing.
-proof fn count_run(start: Int, from: Int, to: Int, outages: [Period]) {
+// Counts the minutes that are in one set, the other or both.
+pub fn Period.minutes_in_either(self, a: MinuteSet, b: MinuteSet) -> Int {
+  claim result == range_list(@start, @end)
+    .count(minute => is_in(minute, a.periods) or is_in(minute, b.periods))
+
+  @minutes_in(MinuteSet.of(a.touching(self) + b.touching(self)))
+}
+
+// A run of minutes that are all in the periods adds its length to the count, and one with none adds
+// nothing.
+proof fn count_run(start: Int, from: Int, to: Int, periods: [Period]) {
   require start <= from <= to
   decreases to - from
 
-  claim if every minute in from..to { is_lost(minute, outages) } {
-    count_lost(start, to, outages) == count_lost(start, from, outages) + to - from
+  claim if every minute in from..to { is_in(minute, periods) } {
+    count_in(start, to, periods) == count_in(start, from, periods) + to - from
   }
 
-  claim if every minute in from..to { not is_lost(minute, outages) } {
-    count_lost(start, to, outages) == count_lost(start, from, outages)
+  claim if every minute in from..to { not is_in(minute, periods) } {
+    count_in(start, to, periods) == count_in(start, from, periods)
   }
 
-  if from < to { count_run(start, from, to - 1, outages) }
+  if from < to { count_run(start, from, to - 1, periods) }
 }
