@@ -49,6 +49,7 @@ pub type Refund = documents.Refund
 pub type RefundReason = documents.RefundReason
 pub type Bill = bills.Bill
 pub type Line = bills.Line
+pub type Part = bills.Part
 
 // What `settle` returns.
 pub type Statement = billing.Statement

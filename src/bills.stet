@@ -1,4 +1,4 @@
-// What a session costs in full, line by line.
+// What a session costs, in full or in part, line by line.
 import json { Json }
 import ./records { Amount, Money, Name, Work }
 
@@ -13,11 +13,16 @@ pub data Line {
   amount: Amount,
 }
 
+// How many of the minutes in which required data was taken are withheld, if that's not all of them.
+pub data Part { withheld_minutes: Size, taken_minutes: Size }
+  where 0 < withheld_minutes < taken_minutes
+
 pub type Bill {
   pub readonly session: Name,
   pub readonly team: Name,
   pub readonly lines: List<Line>,
   pub readonly total: Amount,
+  pub readonly part: Part? = none,  // None on a bill for the whole.
 }
   claim @total.units == @lines.sum(line => line.amount.units)
 
@@ -25,13 +30,21 @@ pub Bill is Json
 pub Bill is Equal
 
 // Returns none if the total is too large for an Amount.
-internal fn Bill.of(take session: Name, take team: Name, take lines: List<Line>) -> Bill? {
+internal fn Bill.of(
+  take session: Name,
+  take team: Name,
+  take lines: List<Line>,
+  part: Part? = none,
+) -> Bill? {
   claim (result is none) == ((old lines).sum(line => line.amount.units) > Int.max_value())
   claim if result is some(bill) {
-    bill.session == old session and bill.team == old team and bill.lines == old lines
+    bill.session == old session
+      and bill.team == old team
+      and bill.lines == old lines
+      and bill.part == part
   }
 
   var total: Money = 0
   for line in lines { total = try total.checked_add(line.amount) }
-  Bill { session, team, lines, total }
+  Bill { session, team, lines, total, part }
 }

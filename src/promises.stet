@@ -36,6 +36,10 @@ pub fn status(dataset: Dataset, published: Set<Name>, day: Date) -> Status {
   if dataset.deadline < day { :withheld(:deadline_missed) } else { :awaited }
 }
 
+pub fn is_withheld(dataset: Dataset, published: Set<Name>, day: Date) -> Bool {
+  status(dataset, published, day) is :withheld(_)
+}
+
 pub spec fn keeps_promise(session: Session, published: Set<Name>, day: Date) -> Bool {
   every dataset in session.datasets {
     not dataset.is_required

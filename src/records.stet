@@ -80,6 +80,7 @@ pub data Fault {
 pub data Publication { id: Name, published_on: Date, datasets: List<Name> }
 
 internal fn Session.period(self) -> Period { Period.covering(@start, @end) }
+internal fn Stretch.period(self) -> Period { Period.covering(@start, @end) }
 internal fn SharedTime.period(self) -> Period { Period.covering(@start, @end) }
 internal fn Fault.period(self) -> Period { Period.covering(@start, @end) }
 

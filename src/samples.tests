@@ -14,6 +14,15 @@ pub fn dataset(id: Str) -> Dataset { Dataset { id, deadline: day("2026-09-01") }
 
 pub fn stretch(start: Str, end: Str) -> Stretch { Stretch { start: at(start), end: at(end) } }
 
+// Returns such a dataset that was taken in one stretch.
+pub fn shot(id: Str, start: Str, end: Str) -> Dataset {
+  Dataset { ..dataset(id), taken: [stretch(start, end)] }
+}
+
+pub fn private(original: Dataset) -> Dataset {
+  Dataset { ..original, kept_private_on: day("2026-04-01") }
+}
+
 // Returns a session on the north beamline, whose one dataset is named ID-data.
 pub fn session(id: Str, team: Str, start: Str, end: Str) -> Session {
   Session {

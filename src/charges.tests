@@ -1,0 +1,92 @@
+import ./costs { full_costs }
+import ./faults { outages_on }
+import ./records { Fault, Records }
+import ./samples { at, day, fault, private, shot, stretch, two_teams }
+
+// Session a is from 9:00 to 11:00, and has 60 minutes of setup. Returns its part and what's due, as
+// "booking minutes amount" for each line.
+fn due_from(records: Records) -> Text {
+  today = day("2026-04-01")
+  full = full_costs(records, today)["a"]
+  outages = outages_on(records.faults, "north")
+  bill = bill_due(full, records.sessions[0], outages, Set(), today) else return "nothing"
+  lines = bill.lines.map(line => "{line.booking} {line.charged_minutes} {line.amount}")
+  part = bill.part.map(it => "{it.withheld_minutes}/{it.taken_minutes}") else "whole"
+  "{part}: " + lines.join(", ")
+}
+
+fn with_datasets(take datasets: List<Dataset>) -> Records {
+  var records = two_teams()
+  records.sessions[0].datasets = datasets
+  records
+}
+
+fn due(take datasets: List<Dataset>, take faults: List<Fault> = []) -> Text {
+  due_from(Records { ..with_datasets(datasets), faults })
+}
+
+test "a team pays for its withheld minutes, and that part of the spare ones and the setup" {
+  expect due([private(shot("x", "09:00", "09:30")), shot("y", "10:00", "11:00")])
+    == "30/90: a 40 400.00, align 20 40.00"
+}
+
+test "each line is rounded down to a minute, and is listed even at zero" {
+  expect due([private(shot("x", "09:00", "09:01")), shot("y", "09:01", "10:01")])
+    == "1/61: a 1 10.00, align 0 0.00"
+}
+
+test "a minute counts once, and is withheld even alongside other data" {
+  x = Dataset {
+    ..private(shot("x", "09:00", "09:30")),
+    taken: [stretch("09:20", "09:40"), stretch("09:00", "09:30"), stretch("09:00", "09:30")],
+  }
+
+  expect due([x, private(shot("y", "09:30", "10:00")), shot("z", "09:00", "11:00")])
+    == "60/120: a 60 600.00, align 30 60.00"
+}
+
+test "data that isn't required is neither taken nor withheld" {
+  test_shots = Dataset { ..private(shot("z", "10:00", "11:00")), is_required: false }
+  expect due([test_shots]) == "nothing"
+  expect due([private(shot("x", "09:00", "09:10")), shot("y", "09:10", "09:20"), test_shots])
+    == "10/20: a 60 600.00, align 30 60.00"
+}
+
+test "withholding every taken minute costs the whole" {
+  x = each(private(shot("x", "09:00", "09:01")), private(samples.dataset("x")))
+  expect due([x, shot("y", "09:00", "09:01")]) == "whole: a 120 1200.00, align 60 120.00"
+}
+
+test "a lost minute counts toward the part, but isn't charged" {
+  datasets = [private(shot("x", "09:00", "09:30")), shot("y", "10:00", "11:00")]
+  expect due(datasets, [fault("09:01", "09:45")]) == "30/90: a 6 60.00, align 20 40.00"
+}
+
+test "a dataset that's wholly lost is taken, but adds no withheld minutes" {
+  x = private(shot("x", "09:00", "09:30"))
+  faults = [fault("09:10", "09:30"), Fault { ..fault("09:00", "09:10"), start: at("09:01") - 1s }]
+  expect due([x, shot("y", "10:00", "11:00")], faults) == "nothing"
+  expect due([x, private(shot("y", "10:00", "11:00"))], faults)
+    == "60/90: a 80 800.00, align 40 80.00"
+}
+
+test "a dataset isn't wholly lost if one of its stretches is left, or the team was at fault" {
+  x = Dataset {
+    ..private(shot("x", "09:00", "09:30")),
+    taken: [stretch("09:00", "09:30"), stretch("10:59", "11:00")],
+  }
+
+  faults = [fault("09:00", "10:59"), Fault { ..fault("10:59", "11:00"), cause: :team }]
+  expect due([x], faults) == "whole: a 1 10.00, align 60 120.00"
+}
+
+test "a part that comes to less than a cent is nothing to pay" {
+  var records = with_datasets([private(shot("x", "09:00", "09:01")), shot("y", "09:00", "11:00")])
+  records.rate_tables[0].beam = 0.59
+  expect due_from(records) == "nothing"
+}
+
+test "a part of the longest times is counted without overflow" {
+  part = Part { withheld_minutes: 19_999_999_999, taken_minutes: 20_000_000_000 }
+  expect part_of(20_000_000_000, part) == 19_999_999_999
+}
