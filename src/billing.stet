@@ -8,7 +8,9 @@ import ./bill_rules {
   can_be_costed, has_beam, has_ended, is_bill_for, is_wholly_lost, minutes_between, minutes_charged,
   minutes_lost, minutes_on, minutes_to_share,
 }
+import ./beamlines { beamlines_in }
 import ./bills { Bill }
+import ./charges { bill_due }
 import ./costs { full_costs }
 import ./deadlines { Deadline, approaching, are_approaching }
 import ./documents { Document, Invoice, Refund, RefundReason }
@@ -229,6 +231,7 @@ pub fn settle(edit ledger: Ledger, records: Records, day: Date) -> Statement {
   validate(records)
   check_ledger(ledger, records, day)
   costs = full_costs(records, day)
+  beamlines = beamlines_in(records)
   published = published_by(records.publications, day)
 
   first_new = ledger.documents.size
@@ -250,7 +253,13 @@ pub fn settle(edit ledger: Ledger, records: Records, day: Date) -> Statement {
       identical(ledger, old ledger)
     }
 
-    settle_session(edit ledger, session, costs.get(session.id), published, day)
+    due = if costs.get(session.id) is some(full) {
+      bill_due(full, session, beamlines[session.beamline].outages, published, day)
+    } else {
+      none
+    }
+
+    settle_session(edit ledger, session, due, published, day)
   }
 
   proof only_beam_is_invoiced(ledger.open_invoices, costs, records, day)
@@ -288,13 +297,15 @@ fn check_ledger(ledger: Ledger, records: Records, day: Date) fails LedgerMismatc
 fn settle_session(
   edit ledger: Ledger,
   session: Session,
-  cost: Bill?,
+  due: Bill?,
   published: Set<Name>,
   day: Date,
 ) {
-  proved require if cost is some(bill) { bill.session == session.id }
+  proved require if due is some(bill) {
+    bill.session == session.id and not keeps_promise(session, published, day)
+  }
 
-  claim is_settled(ledger.open_invoices.get(session.id), session, cost, published, day)
+  claim ledger.open_invoices.get(session.id)?.bill == due
   claim every other: Name {
     other == session.id or ledger.open_invoices.get(other) == (old ledger).open_invoices.get(other)
   }
@@ -307,13 +318,9 @@ fn settle_session(
   }
 
   // Settling again issues nothing.
-  claim if is_settled((old ledger).open_invoices.get(session.id), session, cost, published, day) {
-    identical(ledger, old ledger)
-  }
+  claim if (old ledger).open_invoices.get(session.id)?.bill == due { identical(ledger, old ledger) }
 
   withheld = withheld_datasets(session, published, day)
-  due = if not withheld.is_empty() and cost is some(bill) and bill.total > 0 { cost } else { none }
-
   if ledger.open_invoices.get(session.id) is some(open) {
     if due == open.bill { return }
     reason: RefundReason = if withheld.is_empty() { why_free(open, published) } else { :corrected }

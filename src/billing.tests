@@ -1,5 +1,5 @@
 import ./records { SharedTime }
-import ./samples { dataset, day, fault, paper, session, two_teams }
+import ./samples { dataset, day, fault, paper, private, session, shot, two_teams }
 
 // Settles the ledger, and describes each document that's issued.
 fn issue(edit ledger: Ledger, records: Records, date: Str) -> List<Text> {
@@ -116,6 +116,48 @@ test "a refund is for publication if any dataset on its invoice has been publish
   records.publications.push(paper("a-data", "2026-10-01"))
   records.sessions[0].datasets[1].is_required = false
   expect issue(edit ledger, records, "2026-10-01") == ["2: refund ada 1320.00 of 1, published"]
+}
+
+// Team ada keeps x private, and has been invoiced for its 30 of the 90 minutes that were taken.
+fn after_keeping_a_third() -> (Ledger, Records) {
+  var ledger = Ledger.new(), records = two_teams()
+  records.sessions[1].datasets = []
+  records.sessions[0].datasets = [
+    private(shot("x", "09:00", "09:30")),
+    shot("y", "09:30", "10:00"),
+    shot("z", "10:00", "10:30"),
+  ]
+
+  expect issue(edit ledger, records, "2026-04-01") == ["1: invoice ada 440.00"]
+  (ledger, records)
+}
+
+test "an invoice stands if other data with as many minutes is now withheld" {
+  var (ledger, records) = after_keeping_a_third()
+  records.publications.push(paper("x", "2026-05-01"))
+  records.sessions[0].datasets[1].kept_private_on = day("2026-05-01")
+  expect issue(edit ledger, records, "2026-05-01") == []
+}
+
+test "an invoice is replaced if its part's numbers change, even with the same lines" {
+  var (ledger, records) = after_keeping_a_third()
+  records.sessions[0].datasets = [private(shot("x", "09:00", "09:20")), shot("y", "09:20", "10:00")]
+  expect issue(edit ledger, records, "2026-05-01")
+    == ["2: refund ada 440.00 of 1, corrected", "3: invoice ada 440.00"]
+}
+
+test "an invoice for the whole stands when its data is given times" {
+  var (ledger, records) = after_a_missed_deadline()
+  records.sessions[0].datasets[0] = shot("a-data", "09:00", "09:30")
+  expect issue(edit ledger, records, "2026-10-01") == []
+}
+
+test "a session whose withheld data is wholly lost stays chargeable, with nothing to pay" {
+  var (ledger, records) = after_keeping_a_third()
+  records.faults.push(fault("09:00", "09:30"))
+  expect issue(edit ledger, records, "2026-05-01") == ["2: refund ada 440.00 of 1, corrected"]
+  assessed = settle(edit ledger, records, day("2026-05-01")).sessions[0]
+  expect assessed.verdict == :chargeable and assessed.withheld.size == 1 and assessed.charge == 0
 }
 
 test "a calibration that comes after an invoice replaces it" {

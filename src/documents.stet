@@ -16,7 +16,8 @@ pub data Refund { number: Int, date: Date, invoice: Int, reason: RefundReason, b
 pub type RefundReason =
   | published  // The session is free again, since data that was withheld has been published.
   | waived     // It's free again for another reason, such as a deadline that was extended.
-  | corrected  // Its cost or its team has changed. Whatever is still due gets a new invoice.
+  // Its cost, its part or its team has changed. Whatever is still due gets a new invoice.
+  | corrected
 
 pub fn Document.number(self) -> Int {
   match self {

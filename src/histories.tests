@@ -7,6 +7,7 @@ import ./ledger { Ledger }
 import ./model { Model, cents_due, has_bookings }
 import ./records {
   Amount, Dataset, Fault, Money, Name, Publication, RateTable, Records, Session, SharedTime,
+  Stretch, Stretches,
 }
 import ./samples { day }
 import ./validation { Problem }
@@ -77,17 +78,34 @@ fn draw_day(edit rng: Rng, today: Date) -> Date {
   max(after(today, rng.between(-1, 2)), after(first_day(), 2))
 }
 
+// Stretches are often on a grid of five minutes, so that they touch, repeat or have equal lengths.
+fn draw_taken(edit rng: Rng, start: Moment, end: Moment) -> Stretches? {
+  minutes = (end - start).seconds() / 60
+  grid = pick(edit rng, [1, 5])
+  Stretches.of(List.filled_by(pick(edit rng, [0, 1, 1, 1, 2, 3]), _ => {
+    from = start + 1m * (rng.below(minutes) / grid * grid)
+    Stretch { start: from, end: min(from + 1m * (grid * rng.between(1, 10 / grid)), end) }
+  }))
+}
+
+// Draws afresh when each dataset was taken, as has to be done if its session has moved.
+fn retime(edit rng: Rng, edit session: Session) {
+  for edit it in session.datasets { it.taken = draw_taken(edit rng, session.start, session.end) }
+}
+
 fn book_session(edit rng: Rng, edit world: Records, today: Date) {
   (beamline, start) = draw_slot(edit rng, world) else return
   id = draw_id(edit rng, world)
+  end = start + draw_length(edit rng)
+  has_times = rng.chance(0.75)
   datasets = List.filled_by(pick(edit rng, [0, 1, 1, 2, 2, 3]), i => Dataset {
     id: "{id}/{i}",
     deadline: draw_day(edit rng, today),
     is_required: rng.chance(0.9),
     kept_private_on: if rng.chance(0.4) { after(today, rng.between(-1, 3)) } else { none },
+    taken: if has_times { draw_taken(edit rng, start, end) } else { none },
   })
 
-  end = start + draw_length(edit rng)
   world.sessions.push(Session { id, team: pick(edit rng, teams), beamline, start, end, datasets })
 }
 
@@ -114,6 +132,7 @@ type Step =
   | book_shared_time
   | log_fault
   | lose_session
+  | lose_dataset
   | withdraw_fault
   | set_rates
   | publish
@@ -121,6 +140,7 @@ type Step =
   | keep_private
   | extend
   | toggle_required
+  | change_taken
   | change_length
   | change_team
   | move_session
@@ -152,6 +172,10 @@ fn apply(edit rng: Rng, edit world: Records, edit today: Date, step: Step) {
       start = lost.start + 1s * pick(edit rng, [0, 0, 59, 60])
       if start < lost.end { world.faults.push(Fault { ..lost, start }) }
     }
+    :lose_dataset => if has_dataset and world.sessions[at].datasets[dataset].taken is some(taken) {
+      lost = fault_over(world.sessions[at])
+      world.faults.extend(taken.map(it => Fault { ..lost, start: it.start, end: it.end }))
+    }
     :withdraw_fault => _ = world.faults.pop()
     :set_rates => {
       from = if rng.chance(0.3) { first_day().start_of_day() } else { draw_moment(edit rng) }
@@ -181,10 +205,19 @@ fn apply(edit rng: Rng, edit world: Records, edit today: Date, step: Step) {
       edit it = world.sessions[at].datasets[dataset]
       it.is_required = not it.is_required
     }
-    :change_length => world.sessions[at].end = world.sessions[at].start + draw_length(edit rng)
+    :change_taken => if has_dataset {
+      edit session = world.sessions[at]
+      session.datasets[dataset].taken = draw_taken(edit rng, session.start, session.end)
+    }
+    :change_length => {
+      edit session = world.sessions[at]
+      session.end = session.start + draw_length(edit rng)
+      retime(edit rng, edit session)
+    }
     :change_team => world.sessions[at].team = pick(edit rng, teams)
     :move_session => if draw_slot(edit rng, world) is some((beamline, start)) {
       world.sessions[at] = Session { ..world.sessions[at], beamline, start, end: start + 20m }
+      retime(edit rng, edit world.sessions[at])
     }
     :change_sharing => if not world.shared_time.is_empty() {
       served = draw_served(edit rng, world)
@@ -212,7 +245,13 @@ fn shuffled(edit rng: Rng, take world: Records) -> Records {
   rng.shuffle(edit world.shared_time)
   rng.shuffle(edit world.faults)
   rng.shuffle(edit world.publications)
-  for edit it in world.sessions { rng.shuffle(edit it.datasets) }
+  for edit it in world.sessions {
+    rng.shuffle(edit it.datasets)
+    for edit dataset in it.datasets {
+      if dataset.taken is some(taken) { dataset.taken = rng.sample(taken, taken.size) }
+    }
+  }
+
   for edit it in world.shared_time { it.sessions = rng.sample(it.sessions, it.sessions.size) }
   world
 }

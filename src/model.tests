@@ -2,7 +2,7 @@
 // library's types but none of its rules.
 import time { Date }
 import ./billing { Assessment, Statement }
-import ./bills { Bill, Line }
+import ./bills { Bill, Line, Part }
 import ./deadlines { Deadline }
 import ./documents { Document, Invoice, Refund, RefundReason }
 import ./promises { Withheld }
@@ -53,6 +53,15 @@ pub fn has_bookings(world: Records, beamline: Str) -> Bool {
 // Whether a booking's last minute was on an earlier day.
 fn has_ended(end: Moment, today: Date) -> Bool { time.date(end - 1m) < today }
 
+// Whether the minute that starts `now` is lost.
+fn is_down(world: Records, beamline: Str, now: Moment) -> Bool {
+  world.faults.any(it => {
+    it.cause == :facility
+      and (it.beamline is none or it.beamline == beamline)
+      and max(it.start, now) < min(it.end, now + 1m)
+  })
+}
+
 // Returns the line for a whole booking, as if one session paid for all of it.
 fn whole_line(
   world: Records,
@@ -64,14 +73,8 @@ fn whole_line(
 ) -> Line {
   var booked = 0, lost = 0, now = start
   while now < end {
-    is_down = world.faults.any(it => {
-      it.cause == :facility
-        and (it.beamline is none or it.beamline == beamline)
-        and max(it.start, now) < min(it.end, now + 1m)
-    })
-
     booked += 1
-    if is_down { lost += 1 }
+    if is_down(world, beamline, now) { lost += 1 }
     now += 1m
   }
 
@@ -135,11 +138,56 @@ fn bill_of(world: Records, session: Session, today: Date) -> Bill? {
   Bill.of(session.id, session.team, lines) else panic("the model's bills are small")
 }
 
+fn minutes_of(session: Session) -> List<Moment> {
+  List.filled_by((session.end - session.start).seconds() / 60, i => session.start + 1m * i)
+}
+
+// `now` is one of the minutes of the dataset's session.
+fn is_shot(dataset: Dataset, now: Moment) -> Bool {
+  stretches = dataset.taken else return true
+  stretches.any(it => it.start <= now < it.end)
+}
+
+pub fn is_dataset_lost(world: Records, session: Session, dataset: Dataset) -> Bool {
+  minutes_of(session).all(now => is_down(world, session.beamline, now) or not is_shot(dataset, now))
+}
+
+fn bill_due(world: Records, session: Session, today: Date) -> Bill? {
+  full = try bill_of(world, session, today)
+  named = withheld(world, session, today).map(it => it.dataset)
+  counted =
+    session.datasets.filter(it => named.has(it.id) and not is_dataset_lost(world, session, it))
+  var taken = 0, kept = 0, kept_left = 0, spare_left = 0
+  for now in minutes_of(session) {
+    is_left = not is_down(world, session.beamline, now)
+    if session.datasets.any(it => it.is_required and is_shot(it, now)) {
+      taken += 1
+    } else if is_left {
+      spare_left += 1
+    }
+
+    if counted.any(it => is_shot(it, now)) {
+      kept += 1
+      if is_left { kept_left += 1 }
+    }
+  }
+
+  if kept == 0 { return none }
+  var lines: List<Line> = [charging(full.lines[0], kept_left + spare_left * kept / taken)]
+  for share in full.lines[1..] {
+    lines.push(charging(share, share.charged_minutes * kept / taken))
+  }
+
+  if lines.all(line => line.amount == 0) { return none }
+  part = if kept < taken { Part { withheld_minutes: kept, taken_minutes: taken } } else { none }
+  Bill.of(session.id, session.team, lines, part) else panic("the model's bills are small")
+}
+
 // What a team should have been invoiced by now, less its refunds.
 pub fn cents_due(world: Records, team: Str, today: Date) -> Int {
   world.sessions
-    .filter(it => it.team == team and not withheld(world, it, today).is_empty())
-    .filter_map(it => bill_of(world, it, today))
+    .filter(it => it.team == team)
+    .filter_map(it => bill_due(world, it, today))
     .sum(bill => bill.lines.sum(line => line.amount.units))
 }
 
@@ -161,9 +209,10 @@ fn Model.unrefunded(self, session: Session) -> Invoice? {
 fn Model.settle_session(edit self, world: Records, session: Session, today: Date) -> Assessment {
   breaches = withheld(world, session, today)
   cost = bill_of(world, session, today)
+  due = bill_due(world, session, today)
   is_free = breaches.is_empty()
 
-  if @unrefunded(session) is some(it) and (is_free or cost != it.bill) {
+  if @unrefunded(session) is some(it) and due != it.bill {
     reason: RefundReason = if not is_free {
       :corrected
     } else if it.withheld.any(named => is_out(world, named.dataset, today)) {
@@ -182,7 +231,7 @@ fn Model.settle_session(edit self, world: Records, session: Session, today: Date
     }))
   }
 
-  if not is_free and @unrefunded(session) is none and cost is some(bill) and bill.total != 0 {
+  if @unrefunded(session) is none and due is some(bill) {
     number = @documents.size + 1
     @documents.push(:invoice(Invoice { number, date: today, withheld: breaches, bill }))
   }

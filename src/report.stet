@@ -2,7 +2,7 @@
 import printf
 import unicode
 import ./billing { Assessment, Statement, Verdict }
-import ./bills { Bill }
+import ./bills { Bill, Part }
 import ./deadlines { Deadline }
 import ./documents { Document, RefundReason }
 import ./promises { Breach, Withheld }
@@ -67,7 +67,13 @@ fn bill_text(title: Str, reason: Str, bill: Bill) -> Text {
   header = ["Minutes of", "Booked", "Lost", "Charged", "Per hour", "Amount"]
   one_line("{title}, to {bill.team} for session {bill.session}")
     + one_line("Reason: {reason}")
+    + (bill.part.map(part_text) else "")
     + table_text(header, rows, [:left, :right, :right, :right, :right, :right])
+}
+
+fn part_text(part: Part) -> Text {
+  counts = "{part.withheld_minutes} of the {part.taken_minutes} minutes"
+  "Part: {counts} in which required data was taken\n"
 }
 
 // A name can't start a line of its own, or send a terminal an escape code.
