@@ -10,7 +10,7 @@ import ./bill_rules {
 }
 import ./beamlines { beamlines_in }
 import ./bills { Bill }
-import ./charges { bill_due }
+import ./charges { bill_due, is_partly_published }
 import ./costs { full_costs }
 import ./deadlines { Deadline, approaching, are_approaching }
 import ./documents { Document, Invoice, Refund, RefundReason }
@@ -96,7 +96,7 @@ pub spec fn is_explained(
     :refund(it) => open is some(invoice) and it.invoice == invoice.number and match it.reason {
       :published => is_free and invoice.withheld.any(named => published.has(named.dataset))
       :waived => is_free and invoice.withheld.all(named => not published.has(named.dataset))
-      :corrected => not is_free
+      :corrected | :partly_published => not is_free
     }
   }
 }
@@ -323,7 +323,14 @@ fn settle_session(
   withheld = withheld_datasets(session, published, day)
   if ledger.open_invoices.get(session.id) is some(open) {
     if due == open.bill { return }
-    reason: RefundReason = if withheld.is_empty() { why_free(open, published) } else { :corrected }
+    reason: RefundReason = if withheld.is_empty() {
+      why_free(open, published)
+    } else if is_partly_published(open.withheld, session, published, day) {
+      :partly_published
+    } else {
+      :corrected
+    }
+
     refund = Refund {
       number: ledger.next_number(),
       date: day,

@@ -1,4 +1,4 @@
-import ./records { SharedTime }
+import ./records { Dataset, SharedTime }
 import ./samples { dataset, day, fault, paper, private, session, shot, two_teams }
 
 // Settles the ledger, and describes each document that's issued.
@@ -158,6 +158,59 @@ test "a session whose withheld data is wholly lost stays chargeable, with nothin
   expect issue(edit ledger, records, "2026-05-01") == ["2: refund ada 440.00 of 1, corrected"]
   assessed = settle(edit ledger, records, day("2026-05-01")).sessions[0]
   expect assessed.verdict == :chargeable and assessed.withheld.size == 1 and assessed.charge == 0
+}
+
+// Team ada keeps x and y private, and has been invoiced for the whole. Then x is published.
+fn after_publishing_one(x: Dataset, y: Dataset) -> (Ledger, Records) {
+  var ledger = Ledger.new(), records = two_teams()
+  records.sessions[1].datasets = []
+  records.sessions[0].datasets = [private(x), private(y)]
+  expect issue(edit ledger, records, "2026-04-01") == ["1: invoice ada 1320.00"]
+  records.publications.push(paper("x", "2026-05-01"))
+  (ledger, records)
+}
+
+test "publishing part of the data is refunded for that reason, and the rest is invoiced" {
+  var (ledger, records) =
+    after_publishing_one(shot("x", "09:00", "10:00"), shot("y", "09:01", "10:00"))
+  expect issue(edit ledger, records, "2026-05-01")
+    == ["2: refund ada 1320.00 of 1, partly_published", "3: invoice ada 1298.00"]
+}
+
+test "publishing data whose every minute is still withheld isn't the reason for a refund" {
+  var (ledger, records) = after_publishing_one(
+    shot("x", "09:00", "10:00"),
+    each(dataset("y"), shot("y", "09:00", "10:00")),
+  )
+  expect issue(edit ledger, records, "2026-05-01") == []
+  records.faults.push(fault("10:59", "11:00"))
+  expect issue(edit ledger, records, "2026-05-02")
+    == ["2: refund ada 1320.00 of 1, corrected", "3: invoice ada 1310.00"]
+}
+
+test "a withheld dataset that's wholly lost still counts for the reason of a refund" {
+  (end, reason) = each(("10:00", "corrected"), ("10:01", "partly_published"))
+  var (ledger, records) = after_publishing_one(shot("x", "09:00", end), shot("y", "09:00", "10:00"))
+  records.faults.push(fault("09:00", "10:00"))
+  expect issue(edit ledger, records, "2026-05-01") == ["2: refund ada 1320.00 of 1, {reason}"]
+}
+
+test "publishing data that the invoice didn't name isn't the reason for a refund" {
+  var (ledger, records) = after_keeping_a_third()
+  records.publications.push(paper("y", "2026-05-01"))
+  records.faults.push(fault("09:00", "09:01"))
+  expect issue(edit ledger, records, "2026-05-01")
+    == ["2: refund ada 440.00 of 1, corrected", "3: invoice ada 430.00"]
+}
+
+test "nor is publishing data that has moved to another session" {
+  var (ledger, records) =
+    after_publishing_one(shot("x", "09:00", "10:00"), shot("y", "10:00", "11:00"))
+  records.sessions[0].datasets[0].id = "w"
+  records.sessions[0].datasets[0].kept_private_on = none
+  records.sessions[1].datasets = [dataset("x")]
+  expect issue(edit ledger, records, "2026-05-01")
+    == ["2: refund ada 1320.00 of 1, corrected", "3: invoice ada 660.00"]
 }
 
 test "a calibration that comes after an invoice replaces it" {

@@ -2,7 +2,7 @@
 import time { Date }
 import ./bills { Bill, Line, Part }
 import ./periods { MinuteSet, Period }
-import ./promises { is_withheld }
+import ./promises { Withheld, is_withheld }
 import ./rates { price }
 import ./records { Dataset, Name, Session }
 
@@ -17,7 +17,7 @@ pub fn bill_due(
 ) -> Bill? {
   booked = session.period()
   withheld = minutes_of(session, it => {
-    is_withheld(it, published, day) and not is_lost(it, session, outages)
+    is_withheld(it, published, day) and not is_covered(it, session, outages)
   })
 
   withheld_minutes = booked.minutes_in(withheld)
@@ -54,6 +54,21 @@ fn cut_to(line: Line, minutes: Size) -> Line {
   Line { ..line, charged_minutes: minutes, amount }
 }
 
+// Whether one of the `named` datasets has been published, and was taken in a minute in which none
+// that's now withheld was. Here a dataset that's wholly lost counts too.
+pub fn is_partly_published(
+  named: [Withheld],
+  session: Session,
+  published: Set<Name>,
+  day: Date,
+) -> Bool {
+  ids = Set.of(named.map(it => it.dataset))
+  withheld = minutes_of(session, it => is_withheld(it, published, day))
+  session.datasets.any(it => {
+    ids.has(it.id) and published.has(it.id) and not is_covered(it, session, withheld)
+  })
+}
+
 // Returns the minutes in which any of the chosen datasets was taken.
 fn minutes_of(session: Session, is_chosen: fn(Dataset) -> Bool) -> MinuteSet {
   MinuteSet.of(session.datasets.flat_map(it => if is_chosen(it) {
@@ -63,9 +78,9 @@ fn minutes_of(session: Session, is_chosen: fn(Dataset) -> Bool) -> MinuteSet {
   }))
 }
 
-// Whether the outages took the dataset's every minute.
-fn is_lost(dataset: Dataset, session: Session, outages: MinuteSet) -> Bool {
-  periods_of(dataset, session).all(period => outages.covers(period))
+// Whether the set has every minute in which the dataset was taken.
+fn is_covered(dataset: Dataset, session: Session, set: MinuteSet) -> Bool {
+  periods_of(dataset, session).all(period => set.covers(period))
 }
 
 fn periods_of(dataset: Dataset, session: Session) -> List<Period> {

@@ -13,11 +13,13 @@ pub data Invoice { number: Int, date: Date, withheld: List<Withheld>, bill: Bill
 // Gives back the whole of an invoice, whose bill it repeats.
 pub data Refund { number: Int, date: Date, invoice: Int, reason: RefundReason, bill: Bill }
 
+// In the first two cases the session is free again. In the others, whatever is still due gets a new
+// invoice.
 pub type RefundReason =
-  | published  // The session is free again, since data that was withheld has been published.
-  | waived     // It's free again for another reason, such as a deadline that was extended.
-  // Its cost, its part or its team has changed. Whatever is still due gets a new invoice.
-  | corrected
+  | published         // Data that was withheld has been published.
+  | waived            // There's another reason, such as a deadline that was extended.
+  | corrected         // Its cost, its part or its team has changed.
+  | partly_published  // Data has been published from minutes that are no longer withheld.
 
 pub fn Document.number(self) -> Int {
   match self {

@@ -183,6 +183,18 @@ fn bill_due(world: Records, session: Session, today: Date) -> Bill? {
   Bill.of(session.id, session.team, lines, part) else panic("the model's bills are small")
 }
 
+fn is_partly_out(world: Records, session: Session, invoice: Invoice, today: Date) -> Bool {
+  named = withheld(world, session, today).map(it => it.dataset)
+  still_withheld = session.datasets.filter(it => named.has(it.id))
+  now_out = session.datasets.filter(it => {
+    invoice.withheld.any(each => each.dataset == it.id) and is_out(world, it.id, today)
+  })
+
+  minutes_of(session).any(now => {
+    now_out.any(it => is_shot(it, now)) and not still_withheld.any(it => is_shot(it, now))
+  })
+}
+
 // What a team should have been invoiced by now, less its refunds.
 pub fn cents_due(world: Records, team: Str, today: Date) -> Int {
   world.sessions
@@ -214,7 +226,7 @@ fn Model.settle_session(edit self, world: Records, session: Session, today: Date
 
   if @unrefunded(session) is some(it) and due != it.bill {
     reason: RefundReason = if not is_free {
-      :corrected
+      if is_partly_out(world, session, it, today) { :partly_published } else { :corrected }
     } else if it.withheld.any(named => is_out(world, named.dataset, today)) {
       :published
     } else {

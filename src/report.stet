@@ -104,7 +104,8 @@ table breach_text(breach: Breach) -> Str {
 }
 
 table reason_text(reason: RefundReason) -> Str {
-  :published => "the data has been published"
-  :waived    => "the session is no longer chargeable"
-  :corrected => "the invoice has been corrected"
+  :published        => "the data has been published"
+  :partly_published => "part of the data has been published"
+  :waived           => "the session is no longer chargeable"
+  :corrected        => "the invoice has been corrected"
 }
