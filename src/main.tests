@@ -5,6 +5,9 @@ import server/scenarios {
 }
 
 const sample: [u8] = embed "../sample/records.json"
+const shift: [u8] = embed "../sample/shift.json"
+const overlaps: [u8] = embed "../sample/overlaps.json"
+const lost_datasets: [u8] = embed "../sample/lost-datasets.json"
 
 // The first version of the program wrote this. Don't write it afresh to get a test to pass.
 const saved_ledger: [u8] = embed "../sample/ledger.json"
@@ -74,7 +77,7 @@ test "output that's lost exits with 3" with scenarios {
 }
 
 test "damaged records are billed or refused, without a panic" (position: u16, new_byte: u8?) {
-  var source = copy sample
+  var source = copy each(sample, shift)
   index = Int(position) % source.size
   if new_byte is some(byte) { source[index] = byte } else { source.truncate(index) }
   records = Records.from_json(source) catch _ { return }
@@ -327,6 +330,220 @@ test "an earlier version's invoice for a wholly lost session is refunded whole" 
     [:refund(refund)] = json.decode<Statement>(printed).issued else panic("only a refund is due")
     expect refund.invoice == 2 and refund.reason == :corrected and refund.bill.total == 1140
     expect headings("issue records --ledger ledger") == []
+  })
+}
+
+test "stretches may overlap, and a dataset with none took its whole session" with scenarios {
+  with_tool(() => {
+    write_file("records", overlaps)
+    expect run_command("preview records --on 2026-03-05").stdout == """
+      This is a preview. Nothing has been issued.
+
+      == Sessions on 2026-03-05 ==
+      Session          Team    Full cost     Charge  Verdict     Withheld
+      overlap          Okafor  17,700.00  10,100.00  chargeable  a1 is kept private, a2 is kept private
+      untimed-private  Okafor   8,850.00   8,850.00  chargeable  b1 is kept private
+      untimed-awaited  Okafor   8,850.00      70.00  chargeable  c2 is kept private
+      to-come          Okafor                        not over    d1 is kept private
+
+      == Invoices and refunds ==
+      Invoice 1, 2026-03-05, to Okafor for session overlap
+      Reason: a1 is kept private, a2 is kept private
+      Part: 80 of the 140 minutes in which required data was taken
+      Minutes of       Booked  Lost  Charged  Per hour     Amount
+      beam overlap        240     0      137  4,200.00   9,590.00
+      setup alignment     120     0       34    900.00     510.00
+      Total                                             10,100.00
+
+      Invoice 2, 2026-03-05, to Okafor for session untimed-private
+      Reason: b1 is kept private
+      Minutes of            Booked  Lost  Charged  Per hour    Amount
+      beam untimed-private     120     0      120  4,200.00  8,400.00
+      setup alignment          120     0       30    900.00    450.00
+      Total                                                  8,850.00
+
+      Invoice 3, 2026-03-05, to Okafor for session untimed-awaited
+      Reason: c2 is kept private
+      Part: 1 of the 120 minutes in which required data was taken
+      Minutes of            Booked  Lost  Charged  Per hour  Amount
+      beam untimed-awaited     120     0        1  4,200.00   70.00
+      setup alignment          120     0        0    900.00    0.00
+      Total                                                   70.00
+
+      == Approaching deadlines ==
+      Deadline    Days left  Team    Session          Dataset
+      2026-09-01        180  Okafor  overlap          a3
+      2026-09-01        180  Okafor  untimed-private  b2
+      2026-09-01        180  Okafor  untimed-awaited  c1
+
+      """
+  })
+}
+
+test "a withheld dataset that's wholly lost isn't charged for" with scenarios {
+  with_tool(() => {
+    write_file("records", lost_datasets)
+    expect run_command("preview records --on 2026-09-02").stdout == """
+      This is a preview. Nothing has been issued.
+
+      == Sessions on 2026-09-02 ==
+      Session      Team       Full cost    Charge  Verdict     Withheld
+      only-lost    Okafor      9,000.00      0.00  chargeable  e1 missed its deadline
+      one-lost     Lindqvist   8,300.00  6,250.00  chargeable  f1 missed its deadline, f2 missed its deadline
+      minute-left  Okafor      9,070.00  2,470.00  chargeable  g1 missed its deadline
+
+      == Invoices and refunds ==
+      Invoice 1, 2026-09-02, to Lindqvist for session one-lost
+      Reason: f1 missed its deadline, f2 missed its deadline
+      Part: 60 of the 120 minutes in which required data was taken
+      Minutes of       Booked  Lost  Charged  Per hour    Amount
+      beam one-lost       180    70       85  4,200.00  5,950.00
+      setup alignment     120     0       20    900.00    300.00
+      Total                                             6,250.00
+
+      Invoice 2, 2026-09-02, to Okafor for session minute-left
+      Reason: g1 missed its deadline
+      Part: 60 of the 120 minutes in which required data was taken
+      Minutes of        Booked  Lost  Charged  Per hour    Amount
+      beam minute-left     180    59       31  4,200.00  2,170.00
+      setup alignment      120     0       20    900.00    300.00
+      Total                                              2,470.00
+
+      == Approaching deadlines ==
+      None.
+
+      """
+  })
+}
+
+test "a stretch outside its session is refused by its dataset's name" with scenarios {
+  with_tool(() => {
+    write_file("records", shift.replace("T16:30", "T17:01"))
+    expect run_command("preview records --on 2026-06-01")
+      == refusal("a stretch of glass reaches outside its session")
+  })
+}
+
+test "a shift is charged for the samples that are withheld, as they change" with scenarios {
+  with_ledger(() => {
+    write_file("records", shift)
+    expect run_command("issue records --ledger ledger --on 2026-06-01").stdout == """
+      == Sessions on 2026-06-01 ==
+      Session   Team       Full cost    Charge  Verdict     Withheld
+      shift-1   Okafor     33,505.00  7,805.00  chargeable  alloy is kept private
+      plasma-1  Lindqvist  13,095.00      0.00  free
+
+      == Invoices and refunds ==
+      Invoice 1, 2026-06-01, to Okafor for session shift-1
+      Reason: alloy is kept private
+      Part: 90 of the 360 minutes in which required data was taken
+      Minutes of       Booked  Lost  Charged  Per hour    Amount
+      beam shift-1        480    20      107  4,200.00  7,490.00
+      setup alignment     120     0       21    900.00    315.00
+      Total                                             7,805.00
+
+      == Approaching deadlines ==
+      Deadline    Days left  Team       Session   Dataset
+      2026-09-01         92  Okafor     shift-1   iron
+      2026-09-01         92  Okafor     shift-1   nickel
+      2026-09-01         92  Okafor     shift-1   glass
+      2027-03-01        273  Lindqvist  plasma-1  wakefield
+
+      """
+
+    expect run_command("issue records --ledger ledger --on 2026-09-02").stdout == """
+      == Sessions on 2026-09-02 ==
+      Session   Team       Full cost     Charge  Verdict     Withheld
+      shift-1   Okafor     33,505.00  33,505.00  chargeable  iron missed its deadline, nickel missed its deadline, alloy is kept private, glass missed its deadline
+      plasma-1  Lindqvist  13,095.00       0.00  free
+
+      == Invoices and refunds ==
+      Refund 2 of invoice 1, 2026-09-02, to Okafor for session shift-1
+      Reason: the invoice has been corrected
+      Part: 90 of the 360 minutes in which required data was taken
+      Minutes of       Booked  Lost  Charged  Per hour    Amount
+      beam shift-1        480    20      107  4,200.00  7,490.00
+      setup alignment     120     0       21    900.00    315.00
+      Total                                             7,805.00
+
+      Invoice 3, 2026-09-02, to Okafor for session shift-1
+      Reason: iron missed its deadline, nickel missed its deadline, alloy is kept private, glass missed its deadline
+      Minutes of       Booked  Lost  Charged  Per hour     Amount
+      beam shift-1        480    20      460  4,200.00  32,200.00
+      setup alignment     120     0       87    900.00   1,305.00
+      Total                                             33,505.00
+
+      == Approaching deadlines ==
+      Deadline    Days left  Team       Session   Dataset
+      2027-03-01        180  Lindqvist  plasma-1  wakefield
+
+      """
+
+    expect run_command("issue records --ledger ledger --on 2026-11-16").stdout == """
+      == Sessions on 2026-11-16 ==
+      Session   Team       Full cost     Charge  Verdict     Withheld
+      shift-1   Okafor     33,505.00  16,395.00  chargeable  alloy is kept private, glass missed its deadline
+      plasma-1  Lindqvist  13,095.00       0.00  free
+
+      == Invoices and refunds ==
+      Refund 4 of invoice 3, 2026-11-16, to Okafor for session shift-1
+      Reason: part of the data has been published
+      Minutes of       Booked  Lost  Charged  Per hour     Amount
+      beam shift-1        480    20      460  4,200.00  32,200.00
+      setup alignment     120     0       87    900.00   1,305.00
+      Total                                             33,505.00
+
+      Invoice 5, 2026-11-16, to Okafor for session shift-1
+      Reason: alloy is kept private, glass missed its deadline
+      Part: 180 of the 360 minutes in which required data was taken
+      Minutes of       Booked  Lost  Charged  Per hour     Amount
+      beam shift-1        480    20      225  4,200.00  15,750.00
+      setup alignment     120     0       43    900.00     645.00
+      Total                                             16,395.00
+
+      == Approaching deadlines ==
+      Deadline    Days left  Team       Session   Dataset
+      2027-03-01        105  Lindqvist  plasma-1  wakefield
+
+      """
+
+    expect run_command("issue records --ledger ledger --on 2026-12-01").stdout == """
+      == Sessions on 2026-12-01 ==
+      Session   Team       Full cost  Charge  Verdict  Withheld
+      shift-1   Okafor     33,505.00    0.00  free
+      plasma-1  Lindqvist  13,095.00    0.00  free
+
+      == Invoices and refunds ==
+      Refund 6 of invoice 5, 2026-12-01, to Okafor for session shift-1
+      Reason: the data has been published
+      Part: 180 of the 360 minutes in which required data was taken
+      Minutes of       Booked  Lost  Charged  Per hour     Amount
+      beam shift-1        480    20      225  4,200.00  15,750.00
+      setup alignment     120     0       43    900.00     645.00
+      Total                                             16,395.00
+
+      == Approaching deadlines ==
+      Deadline    Days left  Team       Session   Dataset
+      2027-03-01         90  Lindqvist  plasma-1  wakefield
+
+      """
+  })
+}
+
+test "in JSON, only a bill for less than the whole has a part" with scenarios {
+  with_ledger(() => {
+    write_file("records", shift)
+    for day in ["2026-06-01", "2026-09-02", "2026-11-16"] {
+      expect run_command("issue records --ledger ledger --on {day}").exit_code == 0
+    }
+
+    saved = json.parse(run_command("history --ledger ledger --json").stdout)
+    documents = saved.at("documents").items().list()
+    parts = documents.map(it => it.at("bill").tree().get("part").map(part => json.encode(part)))
+    quarter = `{"withheld_minutes":90,"taken_minutes":360}`
+    half = `{"withheld_minutes":180,"taken_minutes":360}`
+    expect parts == [quarter, quarter, none, none, half]
+    expect documents[3].at("reason").text() == "partly_published"
   })
 }
 
