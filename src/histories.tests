@@ -1,15 +1,16 @@
 // Plays generated histories through the library, and compares every statement with the model's.
 import random { Rng }
 import time { Date }
-import ./billing { settle }
+import ./billing { Statement, settle }
+import ./bills { Bill }
 import ./costs { full_costs }
 import ./ledger { Ledger }
-import ./model { Model, cents_due, has_bookings }
+import ./model { Model, cents_due, has_bookings, is_dataset_lost }
 import ./records {
   Amount, Dataset, Fault, Money, Name, Publication, RateTable, Records, Session, SharedTime,
   Stretch, Stretches,
 }
-import ./samples { day }
+import ./samples { day, paper }
 import ./validation { Problem }
 
 const teams = ["ada", "bo", "cy"]
@@ -322,4 +323,58 @@ test "a session that's lost costs nothing, and no other bill changes" (seed: u64
   costs = full_costs(world, today)
   expect costs[lost.id].total == 0
   for id, bill in before { expect id == lost.id or costs[id] == bill }
+}
+
+// Returns valid records that may have lost datasets. Their deadlines are all in March.
+fn draw_past(edit rng: Rng) -> Records {
+  var today = first_day()
+  var world = draw_records(edit rng, edit today)
+  apply(edit rng, edit world, edit today, :lose_dataset)
+  for beamline in beamlines {
+    if not has_bookings(world, beamline) { world = without_beamline(world, beamline) }
+  }
+
+  world
+}
+
+fn first_statement(world: Records) -> Statement {
+  var ledger = Ledger.new()
+  settle(edit ledger, world, day("2026-04-01"))
+}
+
+fn bills_of_others(statement: Statement, session: Session) -> List<Bill> {
+  statement.issued.filter_map(document => {
+    if document is :invoice(it) and it.bill.session != session.id { it.bill } else { none }
+  })
+}
+
+test "publishing never raises a session's charge, and changes no other bill" (seed: u64) {
+  var rng = random.new(seed)
+  var world = draw_past(edit rng)
+  at = rng.below(world.sessions.size)
+  session = world.sessions[at]
+  for dataset in session.datasets {
+    before = first_statement(world)
+    world.publications.push(paper(dataset.id, "2026-04-01"))
+    after = first_statement(world)
+    expect after.sessions[at].charge is some(now)
+      and before.sessions[at].charge is some(was)
+      and now <= was
+    expect bills_of_others(after, session) == bills_of_others(before, session)
+  }
+
+  expect first_statement(world).sessions[at].charge == 0
+}
+
+test "withholding everything costs the full cost, or no more if some was lost" (seed: u64) {
+  var rng = random.new(seed)
+  world = draw_past(edit rng)
+  for at, it in first_statement(world).sessions {
+    session = world.sessions[at]
+    required = session.datasets.filter(dataset => dataset.is_required)
+    expect it.charge is some(charge) and it.full_cost is some(full) and charge <= full
+    if required.size > 0 and not required.any(dataset => is_dataset_lost(world, session, dataset)) {
+      expect it.charge == it.full_cost
+    }
+  }
 }
