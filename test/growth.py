@@ -56,10 +56,59 @@ def publications(n):
     return {"publications": papers}
 
 
+def stretch(i, start, end):
+    return {"start": at(100 * i + start), "end": at(100 * i + end)}
+
+
+def one_long_session(n, datasets):
+    """A session that fills all of the slots, and has a fault in each."""
+    return {"sessions": [{**session(0), **span(0, 0, 100 * n), "datasets": datasets}], **short_faults(n)}
+
+
+def overdue(i, *taken):
+    return {"id": f"d{i}", "deadline": "2020-01-01", "taken": list(taken) or None}
+
+
+def awaited(i):
+    return {"id": f"d{i}", "deadline": "2030-01-01"}
+
+
+def stretches_in_one_dataset(n):
+    return one_long_session(n, [overdue(0, *(stretch(i, 15, 40) for i in reversed(range(n)))), awaited(1)])
+
+
+def long_overlapping_datasets(n):
+    datasets = [overdue(i, stretch(0, i, 50 * n + i)) for i in range(n)]
+    return one_long_session(n, datasets + [awaited(n)])
+
+
+def datasets_without_stretches(n):
+    return one_long_session(n, [overdue(i) for i in range(n)])
+
+
+def lost_datasets(n):
+    """Each is lost to a long run of faults that only touch."""
+    faults = [{"cause": "facility", **span(i, 0, 100)} for i in range(n - 1)]
+    datasets = [overdue(i, stretch(0, i, 50 * n + i)) for i in range(n)]
+    return {**one_long_session(n, datasets + [overdue(n, stretch(n - 1, 0, 9))]), "faults": faults}
+
+
+def half_published(n):
+    """Only the last to be published has minutes of its own, so all are tried for the refund."""
+    datasets = [overdue(i, stretch(i // 2, 0, 60 if i == n - 1 else 30)) for i in range(n)]
+    paper = {"id": "p", "published_on": "2021-01-01", "datasets": [f"d{i}" for i in range(1, n, 2)]}
+    return {**one_long_session(n, datasets), "publications": [paper]}
+
+
 SHAPES = [
     short_faults, long_faults_everywhere, rate_tables, setups_for_one_session, one_setup_for_all,
-    publications,
+    publications, stretches_in_one_dataset, long_overlapping_datasets, datasets_without_stretches,
+    lost_datasets, half_published,
 ]
+
+
+def run(*arguments):
+    return subprocess.run([os.environ["PROGRAM"], *arguments], check=True, stdout=subprocess.PIPE).stdout
 
 
 def seconds_to_bill(n, shape):
@@ -67,10 +116,15 @@ def seconds_to_bill(n, shape):
     records = {"rate_tables": [rates(0)], "sessions": [session(i) for i in range(n)], **shape(n)}
     with open("records.json", "w") as file:
         json.dump(records, file)
+    ledger = []
+    if shape is half_published:
+        ledger = ["--ledger", f"ledger-{n}.json"]
+        run("init", *ledger)
+        run("issue", "records.json", "--on", "2020-06-01", *ledger)
     before = resource.getrusage(resource.RUSAGE_CHILDREN)
-    command = [os.environ["PROGRAM"], "preview", "records.json", "--on", "2021-01-01"]
-    subprocess.run(command, check=True, stdout=subprocess.DEVNULL)
+    output = run("preview", "records.json", "--on", "2021-01-01", *ledger)
     after = resource.getrusage(resource.RUSAGE_CHILDREN)
+    assert (b"part of the data has been published" in output) == (shape is half_published)
     return after.ru_utime + after.ru_stime - before.ru_utime - before.ru_stime
 
 
