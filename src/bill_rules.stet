@@ -1,5 +1,5 @@
-// What a right bill is, for the claims on costs and billing. It's written in terms of the records,
-// and calls none of the code that it judges, so that one slip can't change both.
+// What a session's full cost is, for the claims on costs and billing. It's written in terms of the
+// records, and calls none of the code that it judges, so that one slip can't change both.
 import time { Date }
 import ./bills { Bill, Line }
 import ./faults { is_down }
@@ -142,9 +142,11 @@ pub spec fn are_lines_for(lines: [Line], session: Session, records: Records, day
     }
 }
 
+// The bill is the session's full cost.
 pub spec fn is_bill_for(bill: Bill, session: Session, records: Records, day: Date) -> Bool {
   bill.session == session.id
     and bill.team == session.team
+    and bill.part is none
     and are_lines_for(bill.lines, session, records, day)
 }
 

@@ -10,13 +10,18 @@ import ./bill_rules {
 }
 import ./beamlines { beamlines_in }
 import ./bills { Bill }
+import ./charge_rules {
+  has_freed_minute, is_due, is_part_of, minutes_due, tally_of, withholds_everything,
+}
 import ./charges { bill_due, is_partly_published }
 import ./costs { full_costs }
 import ./deadlines { Deadline, approaching, are_approaching }
 import ./documents { Document, Invoice, Refund, RefundReason }
 import ./ledger { Ledger }
 import ./promises { Withheld, keeps_promise, names_breaches, published_by, withheld_datasets }
-import ./record_rules { can_be_apportioned, is_booked, is_consistent, is_session }
+import ./record_rules {
+  can_be_apportioned, has_stretches_inside, is_booked, is_consistent, is_session,
+}
 import ./records { Amount, Name, Records, Session, SharedTime }
 import ./validation { Problem, validate }
 
@@ -51,9 +56,23 @@ pub LedgerMismatch is Shown {
   }
 }
 
+// Each session has an open invoice for what's due, or none if there's nothing to pay.
+pub spec fn are_all_settled(
+  open: Map<Name, Invoice>,
+  sessions: [Session],
+  records: Records,
+  costs: Map<Name, Bill>,
+  published: Set<Name>,
+  day: Date,
+) -> Bool {
+  every it in sessions {
+    is_due(open.get(it.id)?.bill, costs.get(it.id), tally_of(it, records.faults, published, day))
+  }
+}
+
 // A session that keeps its promise has no open invoice. Any other has one for its full cost, as
 // soon as there's something to pay.
-pub spec fn is_settled(
+pub spec fn is_settled_whole(
   open: Invoice?,
   session: Session,
   cost: Bill?,
@@ -67,16 +86,23 @@ pub spec fn is_settled(
   }
 }
 
-pub spec fn are_all_settled(
-  open: Map<Name, Invoice>,
-  sessions: [Session],
-  costs: Map<Name, Bill>,
+// However the part is worked out, an invoice is never for a promise that was kept, for a session
+// that got no beam, or for more than the full cost. It's for just that if everything is withheld,
+// or if no dataset says when it was taken.
+pub spec fn does_no_harm(
+  open: Invoice?,
+  session: Session,
+  cost: Bill?,
+  records: Records,
   published: Set<Name>,
   day: Date,
 ) -> Bool {
-  every it in sessions {
-    is_settled(open.get(it.id), it, costs.get(it.id), published, day)
-  }
+  is_deserved = not keeps_promise(session, published, day) and not is_wholly_lost(session, records)
+  is_untimed = session.datasets.all(it => it.taken is none)
+  is_whole = is_untimed or withholds_everything(session, records.faults, published, day)
+  (if open is some(it) {
+    is_deserved and cost is some(full) and 0 < it.bill.total <= full.total
+  }) and if is_whole { is_settled_whole(open, session, cost, published, day) }
 }
 
 // The document is for this session, has the day's date, and gives the true reason. `open` is the
@@ -96,7 +122,9 @@ pub spec fn is_explained(
     :refund(it) => open is some(invoice) and it.invoice == invoice.number and match it.reason {
       :published => is_free and invoice.withheld.any(named => published.has(named.dataset))
       :waived => is_free and invoice.withheld.all(named => not published.has(named.dataset))
-      :corrected | :partly_published => not is_free
+      :corrected => not is_free and not has_freed_minute(invoice.withheld, session, published, day)
+      :partly_published =>
+        not is_free and has_freed_minute(invoice.withheld, session, published, day)
     }
   }
 }
@@ -133,6 +161,10 @@ pub spec fn minutes_invoiced(open: Map<Name, Invoice>, booking: Name) -> Int {
   open.entry_list().sum(it => minutes_charged(it.value.bill.lines, booking))
 }
 
+pub spec fn are_invoiced_whole(open: Map<Name, Invoice>, sessions: [Name]) -> Bool {
+  every id in sessions { open.get(id) is some(invoice) and invoice.bill.part is none }
+}
+
 // Adds the invoices and refunds that are due on `day` to the ledger. To see them without issuing
 // them, pass a copy of it.
 pub fn settle(edit ledger: Ledger, records: Records, day: Date) -> Statement {
@@ -158,22 +190,39 @@ pub fn settle(edit ledger: Ledger, records: Records, day: Date) -> Statement {
   claim if fails { identical(ledger, old ledger) }
   claim if succeeds { ledger.documents == old ledger.documents + result.issued }
   claim if succeeds {
-    are_all_settled(ledger.open_invoices, records.sessions, full_costs(records, day), out, day)
+    are_all_settled(
+      ledger.open_invoices,
+      records.sessions,
+      records,
+      full_costs(records, day),
+      out,
+      day,
+    )
   }
 
   claim if succeeds
-      and are_all_settled(was_open, records.sessions, full_costs(records, day), out, day) {
+      and are_all_settled(was_open, records.sessions, records, full_costs(records, day), out, day) {
     result.issued.is_empty()
   }
 
-  // Every open invoice has the right bill, for a session that's over and has broken its promise.
+  claim if succeeds {
+    every it in records.sessions {
+      cost = full_costs(records, day).get(it.id)
+      does_no_harm(ledger.open_invoices.get(it.id), it, cost, records, out, day)
+    }
+  }
+
+  // Every open invoice has the right part of the right full cost, for a session that's over and has
+  // broken its promise.
   claim if succeeds {
     every id, invoice in ledger.open_invoices {
       any session in records.sessions {
         session.id == id
           and has_ended(session.end, day)
           and not keeps_promise(session, out, day)
-          and is_bill_for(invoice.bill, session, records, day)
+          and full_costs(records, day).get(id) is some(full)
+          and is_bill_for(full, session, records, day)
+          and is_part_of(invoice.bill, full, tally_of(session, records.faults, out, day))
       }
     }
   }
@@ -202,10 +251,10 @@ pub fn settle(edit ledger: Ledger, records: Records, day: Date) -> Statement {
     }
   }
 
-  // No minute of shared time goes missing when all of its sessions are invoiced.
+  // No minute of shared time goes missing when all of its sessions are invoiced for the whole.
   claim if succeeds {
     every it in records.shared_time {
-      if has_ended(it.end, day) and it.sessions.all(id => ledger.open_invoices.has(id)) {
+      if has_ended(it.end, day) and are_invoiced_whole(ledger.open_invoices, it.sessions) {
         minutes_invoiced(ledger.open_invoices, it.id) == minutes_to_share(records, it)
       }
     }
@@ -237,7 +286,14 @@ pub fn settle(edit ledger: Ledger, records: Records, day: Date) -> Statement {
   first_new = ledger.documents.size
   for at, session in records.sessions {
     invariant every id, _ in ledger.open_invoices { is_session(records, id) }
-    invariant are_all_settled(ledger.open_invoices, records.sessions[..at], costs, published, day)
+    invariant are_all_settled(
+      ledger.open_invoices,
+      records.sessions[..at],
+      records,
+      costs,
+      published,
+      day,
+    )
     invariant every it in records.sessions[at..] {
       ledger.open_invoices.get(it.id) == was_open.get(it.id)
     }
@@ -249,20 +305,29 @@ pub fn settle(edit ledger: Ledger, records: Records, day: Date) -> Statement {
       }
     }
 
-    invariant if are_all_settled(was_open, records.sessions, costs, published, day) {
+    invariant if are_all_settled(was_open, records.sessions, records, costs, published, day) {
       identical(ledger, old ledger)
     }
 
     due = if costs.get(session.id) is some(full) {
-      bill_due(full, session, beamlines[session.beamline].outages, published, day)
+      bill_due(records, full, session, beamlines[session.beamline].outages, published, day)
     } else {
       none
     }
 
+    proof due_is_sound(
+      due,
+      was_open.get(session.id)?.bill,
+      costs.get(session.id),
+      session,
+      records,
+      published,
+      day,
+    )
     settle_session(edit ledger, session, due, published, day)
   }
 
-  proof only_beam_is_invoiced(ledger.open_invoices, costs, records, day)
+  proof settled_invoices_are_sound(ledger.open_invoices, costs, records, published, day)
   proof invoices_add_up(ledger.open_invoices, costs, records, day)
 
   Statement {

@@ -1,40 +1,84 @@
 // The part of a session's full cost that its team has to pay, for the data that it withholds.
+part proofs/charges
+
 import time { Date }
+import ./bill_rules { is_bill_for, minute_of }
+import ./charge_rules {
+  Tally, cents_for, due_is_within_full, has_freed_minute, is_cut_from, is_dataset_lost, is_due,
+  is_held_back, is_part_of, is_taken_minute, is_withheld_minute, part_due, part_totals_what_is_due,
+  tally_fits, tally_of, was_taken_in,
+}
+import ./faults { are_outages_on, is_down }
 import ./bills { Bill, Line, Part }
-import ./periods { MinuteSet, Period }
+import ./periods { MinuteSet, Period, is_in }
 import ./promises { Withheld, is_withheld }
 import ./rates { price }
-import ./records { Dataset, Name, Session }
+import ./records { Dataset, Fault, Name, Records, Session }
 
 // `full` is the session's full cost, and `outages` are those of its beamline. Returns none if
 // there's nothing to pay.
 pub fn bill_due(
+  records: Records,
   full: Bill,
   session: Session,
   outages: MinuteSet,
   published: Set<Name>,
   day: Date,
 ) -> Bill? {
+  proved require is_bill_for(full, session, records, day)
+  proved require are_outages_on(outages, records.faults, session.beamline)
+
+  spec tally = tally_of(session, records.faults, published, day)
+  claim is_due(result, full, tally)
+
+  proof tally_fits(full, session, records, published, day)
+  proof due_is_within_full(full, tally)
   booked = session.period()
   withheld = minutes_of(session, it => {
     is_withheld(it, published, day) and not is_covered(it, session, outages)
   })
 
+  prove every it in session.datasets {
+    is_covered(it, session, outages) == is_dataset_lost(it, session, records.faults)
+  }
+
+  prove every minute: Int {
+    is_in(minute, withheld.periods)
+      == is_withheld_minute(minute, session, records.faults, published, day)
+  }
+
   withheld_minutes = booked.minutes_in(withheld)
+  prove withheld_minutes == tally.withheld
   if withheld_minutes == 0 or full.total == 0 { return none }
 
   taken = minutes_of(session, it => it.is_required)
+  prove every minute: Int {
+    is_in(minute, taken.periods) == is_taken_minute(minute, session)
+  }
+
   taken_minutes = booked.minutes_in(taken)
+  prove taken_minutes == tally.taken
   if withheld_minutes == taken_minutes { return full }
 
   withheld_left = booked.minutes_in_either(withheld, outages) - booked.minutes_in(outages)
   spare_left = booked.minutes() - booked.minutes_in_either(taken, outages)
+  proof counts_give_what_is_left(session, records.faults, published, day, withheld, taken, outages)
+  prove withheld_left == tally.withheld_left
+  prove spare_left == tally.spare_left
   bill = part_of_bill(full, Part { withheld_minutes, taken_minutes }, withheld_left, spare_left)
+  proof part_totals_what_is_due(bill, full, tally)
   if bill.total > 0 { bill } else { none }
 }
 
 // `withheld_left` and `spare_left` are the session's minutes of each kind that weren't lost.
 fn part_of_bill(full: Bill, part: Part, withheld_left: Size, spare_left: Size) -> Bill {
+  claim is_part_of(result, full, Tally {
+    taken: part.taken_minutes,
+    withheld: part.withheld_minutes,
+    withheld_left,
+    spare_left,
+  })
+
   lines = full.lines.map(line => if line.work == :beam {
     cut_to(line, withheld_left + part_of(spare_left, part))
   } else {
@@ -46,10 +90,14 @@ fn part_of_bill(full: Bill, part: Part, withheld_left: Size, spare_left: Size) -
 
 // Rounds down to a minute.
 fn part_of(minutes: Size, part: Part) -> Size {
+  claim result == minutes * part.withheld_minutes / part.taken_minutes
+
   minutes.mul_div(part.withheld_minutes, part.taken_minutes, :floor) else never
 }
 
 fn cut_to(line: Line, minutes: Size) -> Line {
+  claim is_cut_from(result, line, minutes)
+
   amount = price(minutes, line.hourly_rate) else panic("a part costs no more than the whole")
   Line { ..line, charged_minutes: minutes, amount }
 }
@@ -62,6 +110,8 @@ pub fn is_partly_published(
   published: Set<Name>,
   day: Date,
 ) -> Bool {
+  claim result == has_freed_minute(named, session, published, day)
+
   ids = Set.of(named.map(it => it.dataset))
   withheld = minutes_of(session, it => is_withheld(it, published, day))
   session.datasets.any(it => {
@@ -70,7 +120,12 @@ pub fn is_partly_published(
 }
 
 // Returns the minutes in which any of the chosen datasets was taken.
-fn minutes_of(session: Session, is_chosen: fn(Dataset) -> Bool) -> MinuteSet {
+fn minutes_of(session: Session, is_chosen: pure fn(Dataset) -> Bool) -> MinuteSet {
+  claim every minute: Int {
+    is_in(minute, result.periods)
+      == any it in session.datasets { is_chosen(it) and was_taken_in(minute, it, session) }
+  }
+
   MinuteSet.of(session.datasets.flat_map(it => if is_chosen(it) {
     periods_of(it, session)
   } else {
@@ -80,10 +135,18 @@ fn minutes_of(session: Session, is_chosen: fn(Dataset) -> Bool) -> MinuteSet {
 
 // Whether the set has every minute in which the dataset was taken.
 fn is_covered(dataset: Dataset, session: Session, set: MinuteSet) -> Bool {
+  claim result == every minute: Int {
+    if was_taken_in(minute, dataset, session) { is_in(minute, set.periods) }
+  }
+
   periods_of(dataset, session).all(period => set.covers(period))
 }
 
 fn periods_of(dataset: Dataset, session: Session) -> List<Period> {
+  claim every minute: Int {
+    is_in(minute, result) == was_taken_in(minute, dataset, session)
+  }
+
   stretches = dataset.taken else return [session.period()]
   stretches.map(stretch => stretch.period())
 }

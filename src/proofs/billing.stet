@@ -2,7 +2,83 @@
 // run issues nothing.
 part of billing
 
-// Each open invoice has the bill that `costs` has for its session, and that's the right one.
+// What `settle` needs to know of the bill that's due. `before` is the one that was open.
+proof fn due_is_sound(
+  due: Bill?,
+  before: Bill?,
+  cost: Bill?,
+  session: Session,
+  records: Records,
+  published: Set<Name>,
+  day: Date,
+) {
+  spec tally = tally_of(session, records.faults, published, day)
+
+  require is_due(due, cost, tally),
+    if cost is some(full) { is_bill_for(full, session, records, day) }
+
+  claim if due is some(bill) {
+    bill.session == session.id and not keeps_promise(session, published, day)
+  }
+
+  claim if is_due(before, cost, tally) { before == due }
+
+  if cost is some(full) {
+    charge_rules.tally_fits(full, session, records, published, day)
+    charge_rules.due_is_within_full(full, tally)
+    charge_rules.a_kept_promise_withholds_nothing(session, records.faults, published, day)
+    charge_rules.only_one_bill_is_due(before, due, cost, tally)
+  }
+}
+
+// The bill has the lines of the full cost, with no more minutes, and with all of them if it has no
+// part.
+spec fn is_within(bill: Bill, full: Bill) -> Bool {
+  bill.lines.size == full.lines.size and every i, line in bill.lines {
+    line.booking == full.lines[i].booking
+      and line.charged_minutes <= full.lines[i].charged_minutes
+      and (bill.part is not none or line.charged_minutes == full.lines[i].charged_minutes)
+  }
+}
+
+proof fn settled_invoice_is_sound(
+  open: Invoice?,
+  cost: Bill?,
+  session: Session,
+  records: Records,
+  published: Set<Name>,
+  day: Date,
+) {
+  spec tally = tally_of(session, records.faults, published, day)
+
+  require is_due(open?.bill, cost, tally), has_stretches_inside(session)
+  require if cost is some(full) { is_bill_for(full, session, records, day) }
+
+  claim does_no_harm(open, session, cost, records, published, day)
+  claim if open is some(invoice) {
+    has_beam(cost)
+      and cost is some(full)
+      and is_within(invoice.bill, full)
+      and is_part_of(invoice.bill, full, tally)
+  }
+
+  if cost is some(full) {
+    charge_rules.tally_fits(full, session, records, published, day)
+    charge_rules.due_is_within_full(full, tally)
+    charge_rules.a_kept_promise_withholds_nothing(session, records.faults, published, day)
+    charge_rules.a_lost_session_withholds_nothing(session, records, published, day)
+    charge_rules.withholding_everything_is_the_whole(session, records.faults, published, day)
+    charge_rules.untimed_data_is_the_whole(session, records, published, day)
+    charge_rules.only_one_bill_is_due(open?.bill, full, cost, tally)
+    bill_rules.wholly_lost_means_no_minute_is_left(session, records)
+    prove if is_wholly_lost(session, records) { full.total == 0 }
+    if open is some(invoice) {
+      charge_rules.part_totals_what_is_due(invoice.bill, full, tally)
+    }
+  }
+}
+
+// Each open invoice is within the bill that `costs` has for its session, and that's the right one.
 spec fn are_invoices_from(
   open: Map<Name, Invoice>,
   costs: Map<Name, Bill>,
@@ -10,29 +86,71 @@ spec fn are_invoices_from(
   day: Date,
 ) -> Bool {
   every id, invoice in open {
-    costs.get(id) == invoice.bill and any session in records.sessions {
-      session.id == id and is_bill_for(invoice.bill, session, records, day)
-    }
+    costs.get(id) is some(full)
+      and is_within(invoice.bill, full)
+      and any session in records.sessions {
+        session.id == id and is_bill_for(full, session, records, day)
+      }
   }
 }
 
-// A bill with no beam comes to zero, so it's on no open invoice.
-proof fn only_beam_is_invoiced(
+proof fn settled_invoices_are_sound(
+  open: Map<Name, Invoice>,
+  costs: Map<Name, Bill>,
+  records: Records,
+  published: Set<Name>,
+  day: Date,
+) {
+  require are_all_settled(open, records.sessions, records, costs, published, day)
+  require every id, _ in open { is_session(records, id) }
+  require every it in records.sessions {
+    has_stretches_inside(it)
+      and if costs.get(it.id) is some(full) { is_bill_for(full, it, records, day) }
+  }
+
+  claim every it in records.sessions {
+    does_no_harm(open.get(it.id), it, costs.get(it.id), records, published, day)
+  }
+
+  claim are_invoices_from(open, costs, records, day)
+  claim every id, _ in open { has_beam(costs.get(id)) }
+
+  prove every it in records.sessions {
+    does_no_harm(open.get(it.id), it, costs.get(it.id), records, published, day)
+      and if open.get(it.id) is some(invoice) {
+        has_beam(costs.get(it.id))
+          and costs.get(it.id) is some(full)
+          and is_within(invoice.bill, full)
+      }
+  } by {
+    settled_invoice_is_sound(open.get(it.id), costs.get(it.id), it, records, published, day)
+  }
+}
+
+proof fn minutes_are_within(bill: Bill, full: Bill, booking: Name) {
+  require is_within(bill, full)
+
+  claim 0 <= minutes_charged(bill.lines, booking) <= minutes_charged(full.lines, booking)
+  claim if bill.part is none {
+    minutes_charged(bill.lines, booking) == minutes_charged(full.lines, booking)
+  }
+}
+
+proof fn open_minutes_are_within(
   open: Map<Name, Invoice>,
   costs: Map<Name, Bill>,
   records: Records,
   day: Date,
+  booking: Name,
 ) {
   require are_invoices_from(open, costs, records, day)
-  require every _, invoice in open { invoice.bill.total > 0 }
 
-  claim every id, _ in open { has_beam(costs.get(id)) }
-
-  prove every it in records.sessions {
-    is_wholly_lost(it, records)
-      == (minutes_lost(records, it.beamline, it.start, it.end) == minutes_between(it.start, it.end))
+  claim every id, invoice in open {
+    minutes = minutes_charged(invoice.bill.lines, booking)
+    0 <= minutes <= minutes_on(costs.get(id), booking)
+      and (invoice.bill.part is not none or minutes == minutes_on(costs.get(id), booking))
   } by {
-    bill_rules.wholly_lost_means_no_minute_is_left(it, records)
+    minutes_are_within(invoice.bill, costs[id], booking)
   }
 }
 
@@ -54,7 +172,7 @@ proof fn invoices_add_up(
   claim every it in records.shared_time {
     billed = it.sessions.sum(id => minutes_on(costs.get(id), it.id))
     minutes_invoiced(open, it.id) <= billed
-      and if it.sessions.all(id => open.has(id)) { minutes_invoiced(open, it.id) == billed }
+      and if are_invoiced_whole(open, it.sessions) { minutes_invoiced(open, it.id) == billed }
   } by {
     shared_time_is_invoiced_once(open, costs, records, day, it)
   }
@@ -73,10 +191,11 @@ proof fn beam_time_is_invoiced_once(
   claim minutes_invoiced(open, it.id)
     <= minutes_between(it.start, it.end) - minutes_lost(records, it.beamline, it.start, it.end)
 
-  prove every _, invoice in open { invoice.bill.lines[1..].all(line => line.booking != it.id) }
-  prove every id, invoice in open {
-    minutes_charged(invoice.bill.lines, it.id)
-      == if id == it.id { Int(invoice.bill.lines[0].charged_minutes) } else { 0 }
+  open_minutes_are_within(open, costs, records, day, it.id)
+  prove every id, _ in open { costs[id].lines[1..].all(line => line.booking != it.id) }
+  prove every id, _ in open {
+    minutes_charged(costs[id].lines, it.id)
+      == if id == it.id { Int(costs[id].lines[0].charged_minutes) } else { 0 }
   }
 
   only_these_count(open, [it.id], it.id)
@@ -94,7 +213,12 @@ proof fn shared_time_is_invoiced_once(
 
   spec billed = it.sessions.sum(id => minutes_on(costs.get(id), it.id))
   claim minutes_invoiced(open, it.id) <= billed
-  claim if it.sessions.all(id => open.has(id)) { minutes_invoiced(open, it.id) == billed }
+  claim if are_invoiced_whole(open, it.sessions) { minutes_invoiced(open, it.id) == billed }
+
+  open_minutes_are_within(open, costs, records, day, it.id)
+  prove every id, _ in open {
+    it.sessions.has(id) or minutes_charged(costs[id].lines, it.id) == 0
+  }
 
   only_these_count(open, it.sessions, it.id)
 }

@@ -1,0 +1,151 @@
+// What a right charge is, for the claims on charges and billing. It goes minute by minute through
+// the records, and calls none of the code that it judges.
+part proofs/charge_rules
+
+import time { Date }
+import ./bill_rules {
+  is_bill_for, is_priced, is_wholly_lost, minute_of, minutes_between, minutes_lost,
+}
+import ./bills { Bill, Line }
+import ./faults { is_down }
+import ./promises { Withheld, is_breach, keeps_promise }
+import ./record_rules { has_stretches_inside }
+import ./records { Dataset, Fault, Name, Records, Session }
+
+pub spec fn was_taken_in(minute: Int, dataset: Dataset, session: Session) -> Bool {
+  if dataset.taken is some(stretches) {
+    any it in stretches { minute_of(it.start) <= minute < minute_of(it.end) }
+  } else {
+    minute_of(session.start) <= minute < minute_of(session.end)
+  }
+}
+
+// The facility's faults took the dataset's every minute.
+pub spec fn is_dataset_lost(dataset: Dataset, session: Session, faults: [Fault]) -> Bool {
+  every minute: Int {
+    if was_taken_in(minute, dataset, session) { is_down(faults, session.beamline, minute) }
+  }
+}
+
+pub spec fn is_held_back(dataset: Dataset, published: Set<Name>, day: Date) -> Bool {
+  is_breach(:kept_private, dataset, published, day)
+    or is_breach(:deadline_missed, dataset, published, day)
+}
+
+// The session has required data, all of which is withheld and none of which is wholly lost.
+pub spec fn withholds_everything(
+  session: Session,
+  faults: [Fault],
+  published: Set<Name>,
+  day: Date,
+) -> Bool {
+  session.datasets.any(it => it.is_required) and every it in session.datasets {
+    if it.is_required {
+      is_held_back(it, published, day) and not is_dataset_lost(it, session, faults)
+    }
+  }
+}
+
+pub spec fn is_taken_minute(minute: Int, session: Session) -> Bool {
+  any it in session.datasets { it.is_required and was_taken_in(minute, it, session) }
+}
+
+pub spec fn is_withheld_minute(
+  minute: Int,
+  session: Session,
+  faults: [Fault],
+  published: Set<Name>,
+  day: Date,
+) -> Bool {
+  any it in session.datasets {
+    is_held_back(it, published, day)
+      and not is_dataset_lost(it, session, faults)
+      and was_taken_in(minute, it, session)
+  }
+}
+
+// A session's minutes of each kind. Those that are left are the ones that weren't lost.
+pub spec data Tally { taken: Int, withheld: Int, withheld_left: Int, spare_left: Int }
+
+pub spec fn tally_of(session: Session, faults: [Fault], published: Set<Name>, day: Date) -> Tally {
+  minutes = range_list(minute_of(session.start), minute_of(session.end))
+  Tally {
+    taken: minutes.count(it => is_taken_minute(it, session)),
+    withheld: minutes.count(it => is_withheld_minute(it, session, faults, published, day)),
+    withheld_left: minutes.count(it => {
+      is_withheld_minute(it, session, faults, published, day)
+        and not is_down(faults, session.beamline, it)
+    }),
+    spare_left: minutes.count(it => {
+      not is_taken_minute(it, session) and not is_down(faults, session.beamline, it)
+    }),
+  }
+}
+
+// The session's part of some minutes, rounded down.
+pub spec fn part_due(minutes: Int, tally: Tally) -> Int {
+  if tally.taken > 0 { minutes * tally.withheld / tally.taken } else { 0 }
+}
+
+// The minutes to pay for, of a line of the session's full cost.
+pub spec fn minutes_due(line: Line, tally: Tally) -> Int {
+  if line.work == :beam {
+    tally.withheld_left + part_due(tally.spare_left, tally)
+  } else {
+    part_due(line.charged_minutes, tally)
+  }
+}
+
+pub spec fn cents_for(minutes: Int, line: Line) -> Int { minutes * line.hourly_rate.units / 60 }
+
+pub spec fn cents_due(full: Bill, tally: Tally) -> Int {
+  full.lines.sum(line => cents_for(minutes_due(line, tally), line))
+}
+
+// The line differs from that of the full cost only in its minutes and their price.
+pub spec fn is_cut_from(line: Line, full: Line, minutes: Int) -> Bool {
+  line.charged_minutes == minutes
+    and line.amount.units == cents_for(minutes, full)
+    and full == Line { ..line, charged_minutes: full.charged_minutes, amount: full.amount }
+}
+
+// The bill has what's due of each line of the full cost, and shows its part unless that's the
+// whole.
+pub spec fn is_part_of(bill: Bill, full: Bill, tally: Tally) -> Bool {
+  bill.session == full.session
+    and bill.team == full.team
+    and bill.lines.size == full.lines.size
+    and (every i, line in full.lines { is_cut_from(bill.lines[i], line, minutes_due(line, tally)) })
+    and if bill.part is some(part) {
+      part.withheld_minutes == tally.withheld and part.taken_minutes == tally.taken
+    } else {
+      tally.withheld == tally.taken
+    }
+}
+
+// There's a bill exactly when there's something to pay, and it's the right one. `cost` is the
+// session's full cost, if it's over.
+pub spec fn is_due(due: Bill?, cost: Bill?, tally: Tally) -> Bool {
+  if cost is some(full) and cents_due(full, tally) > 0 {
+    due is some(bill) and is_part_of(bill, full, tally)
+  } else {
+    due is none
+  }
+}
+
+// One of the named datasets has been published, and has a minute in which nothing that's now
+// withheld was taken, whether or not that's lost.
+pub spec fn has_freed_minute(
+  named: [Withheld],
+  session: Session,
+  published: Set<Name>,
+  day: Date,
+) -> Bool {
+  any dataset in session.datasets {
+    named.any(it => it.dataset == dataset.id) and published.has(dataset.id) and any minute: Int {
+      was_taken_in(minute, dataset, session) and not any it in session.datasets {
+        is_held_back(it, published, day) and was_taken_in(minute, it, session)
+      }
+    }
+  }
+}

@@ -1,0 +1,227 @@
+// What follows from the rules for a charge: its bounds, and that publishing never raises it.
+part of charge_rules
+
+// The tally could be that of the session with this full cost.
+pub spec fn fits(tally: Tally, full: Bill) -> Bool {
+  0 <= tally.withheld_left <= tally.withheld <= tally.taken
+    and 0 <= tally.spare_left
+    and full.part is none
+    and every line in full.lines {
+      is_priced(line)
+        and if line.work == :beam {
+          left = tally.withheld_left + tally.spare_left
+          left <= line.charged_minutes
+            and (tally.withheld < tally.taken or left == line.charged_minutes)
+        }
+    }
+}
+
+pub proof fn tally_fits(
+  full: Bill,
+  session: Session,
+  records: Records,
+  published: Set<Name>,
+  day: Date,
+) {
+  require is_bill_for(full, session, records, day)
+
+  claim fits(tally_of(session, records.faults, published, day), full)
+
+  tally_adds_up(session, records, published, day)
+  prove every line in full.lines[1..] { is_priced(line) and line.work != :beam }
+}
+
+proof fn tally_adds_up(session: Session, records: Records, published: Set<Name>, day: Date) {
+  spec tally = tally_of(session, records.faults, published, day)
+  spec left = minutes_between(session.start, session.end)
+    - minutes_lost(records, session.beamline, session.start, session.end)
+
+  claim 0 <= tally.withheld_left <= tally.withheld <= tally.taken and 0 <= tally.spare_left
+  claim tally.withheld_left + tally.spare_left <= left
+  claim left - tally.withheld_left - tally.spare_left <= tally.taken - tally.withheld
+
+  prove every minute: Int {
+    if is_withheld_minute(minute, session, records.faults, published, day) {
+      is_taken_minute(minute, session)
+    }
+  }
+}
+
+proof fn part_is_within_whole(minutes: Int, tally: Tally) {
+  require 0 <= minutes, 0 <= tally.withheld <= tally.taken
+
+  claim 0 <= part_due(minutes, tally) <= minutes
+  claim if tally.withheld == 0 { part_due(minutes, tally) == 0 }
+  claim if tally.withheld == tally.taken > 0 { part_due(minutes, tally) == minutes }
+}
+
+proof fn fewer_minutes_cost_no_more(fewer: Int, more: Int, line: Line) {
+  require 0 <= fewer <= more
+
+  claim 0 <= cents_for(fewer, line) <= cents_for(more, line)
+}
+
+pub proof fn due_is_within_full(full: Bill, tally: Tally) {
+  require fits(tally, full)
+
+  claim every line in full.lines { 0 <= minutes_due(line, tally) <= line.charged_minutes }
+  claim 0 <= cents_due(full, tally) <= full.total.units
+  claim if tally.withheld == 0 { cents_due(full, tally) == 0 }
+  claim if tally.withheld == tally.taken > 0 {
+    is_part_of(full, full, tally) and cents_due(full, tally) == full.total.units
+  }
+
+  prove every line in full.lines {
+    0 <= minutes_due(line, tally) <= line.charged_minutes
+      and (if tally.withheld == 0 { minutes_due(line, tally) == 0 })
+      and (if tally.withheld == tally.taken > 0 {
+        minutes_due(line, tally) == line.charged_minutes
+      })
+  } by {
+    part_is_within_whole(tally.spare_left, tally)
+    part_is_within_whole(line.charged_minutes, tally)
+  }
+
+  prove every line in full.lines { line.amount.units == cents_for(line.charged_minutes, line) }
+  prove every line in full.lines {
+    0 <= cents_for(minutes_due(line, tally), line) <= line.amount.units
+  } by {
+    fewer_minutes_cost_no_more(minutes_due(line, tally), line.charged_minutes, line)
+  }
+}
+
+pub proof fn part_totals_what_is_due(bill: Bill, full: Bill, tally: Tally) {
+  require is_part_of(bill, full, tally)
+
+  claim bill.total.units == cents_due(full, tally)
+}
+
+// Only one bill is right, so an invoice that has it is never replaced.
+pub proof fn only_one_bill_is_due(a: Bill?, b: Bill?, cost: Bill?, tally: Tally) {
+  require if cost is some(full) { fits(tally, full) }
+
+  claim if is_due(a, cost, tally) and is_due(b, cost, tally) { a == b }
+}
+
+pub proof fn a_kept_promise_withholds_nothing(
+  session: Session,
+  faults: [Fault],
+  published: Set<Name>,
+  day: Date,
+) {
+  claim if keeps_promise(session, published, day) {
+    tally_of(session, faults, published, day).withheld == 0
+  }
+}
+
+pub proof fn a_lost_session_withholds_nothing(
+  session: Session,
+  records: Records,
+  published: Set<Name>,
+  day: Date,
+) {
+  require has_stretches_inside(session)
+
+  claim if is_wholly_lost(session, records) {
+    tally_of(session, records.faults, published, day).withheld == 0
+  }
+
+  prove every dataset in session.datasets {
+    every minute: Int {
+      if was_taken_in(minute, dataset, session) {
+        minute_of(session.start) <= minute < minute_of(session.end)
+      }
+    }
+  }
+}
+
+pub proof fn withholding_everything_is_the_whole(
+  session: Session,
+  faults: [Fault],
+  published: Set<Name>,
+  day: Date,
+) {
+  require has_stretches_inside(session)
+
+  spec tally = tally_of(session, faults, published, day)
+  claim if withholds_everything(session, faults, published, day) {
+    tally.withheld == tally.taken > 0
+  }
+
+  if withholds_everything(session, faults, published, day)
+      and session.datasets.first_where(it => it.is_required) is some(dataset) {
+    first =
+      minute_of(if dataset.taken is some(stretches) { stretches[0].start } else { session.start })
+    prove was_taken_in(first, dataset, session)
+    prove range_list(minute_of(session.start), minute_of(session.end))[first
+        - minute_of(session.start)]
+      == first
+    prove every minute: Int {
+      is_withheld_minute(minute, session, faults, published, day)
+        == is_taken_minute(minute, session)
+    }
+  }
+}
+
+pub proof fn untimed_data_is_the_whole(
+  session: Session,
+  records: Records,
+  published: Set<Name>,
+  day: Date,
+) {
+  spec tally = tally_of(session, records.faults, published, day)
+  claim if session.datasets.all(it => it.taken is none)
+      and not keeps_promise(session, published, day)
+      and not is_wholly_lost(session, records) {
+    tally.withheld == tally.taken > 0
+  }
+
+  if session.datasets.all(it => it.taken is none)
+      and not is_wholly_lost(session, records)
+      and session.datasets.first_where(it => is_held_back(it, published, day)) is some(dataset) {
+    prove not is_dataset_lost(dataset, session, records.faults)
+    prove every minute in range_list(minute_of(session.start), minute_of(session.end)) {
+      was_taken_in(minute, dataset, session)
+        and is_withheld_minute(minute, session, records.faults, published, day)
+        and is_taken_minute(minute, session)
+    }
+  }
+}
+
+proof fn smaller_part_is_no_more(minutes: Int, less: Tally, more: Tally) {
+  require 0 <= minutes, 0 <= less.withheld <= more.withheld, less.taken == more.taken
+
+  claim 0 <= part_due(minutes, less) <= part_due(minutes, more)
+}
+
+// Whatever the full cost is, publishing more never raises what's due of it.
+pub proof fn publishing_never_raises_a_charge(
+  full: Bill,
+  session: Session,
+  faults: [Fault],
+  before: Set<Name>,
+  after: Set<Name>,
+  day: Date,
+) {
+  require every dataset in before { after.has(dataset) }
+
+  spec was = tally_of(session, faults, before, day)
+  spec now = tally_of(session, faults, after, day)
+  claim cents_due(full, now) <= cents_due(full, was)
+
+  prove every minute: Int {
+    if is_withheld_minute(minute, session, faults, after, day) {
+      is_withheld_minute(minute, session, faults, before, day)
+    }
+  }
+
+  prove 0 <= now.withheld <= was.withheld and 0 <= now.withheld_left <= was.withheld_left
+  prove now.taken == was.taken and 0 <= now.spare_left == was.spare_left
+  prove every line in full.lines {
+    cents_for(minutes_due(line, now), line) <= cents_for(minutes_due(line, was), line)
+  } by {
+    smaller_part_is_no_more(now.spare_left, now, was)
+    smaller_part_is_no_more(line.charged_minutes, now, was)
+    fewer_minutes_cost_no_more(minutes_due(line, now), minutes_due(line, was), line)
+  }
+}

@@ -1,0 +1,29 @@
+// Why counting two sets together gives the minutes of one that weren't lost.
+part of charges
+
+proof fn counts_give_what_is_left(
+  session: Session,
+  faults: [Fault],
+  published: Set<Name>,
+  day: Date,
+  withheld: MinuteSet,
+  taken: MinuteSet,
+  outages: MinuteSet,
+) {
+  require are_outages_on(outages, faults, session.beamline)
+  require every minute: Int {
+    is_in(minute, taken.periods) == is_taken_minute(minute, session)
+  }
+
+  require every minute: Int {
+    is_in(minute, withheld.periods) == is_withheld_minute(minute, session, faults, published, day)
+  }
+
+  spec minutes = range_list(minute_of(session.start), minute_of(session.end))
+  spec tally = tally_of(session, faults, published, day)
+  claim tally.withheld_left
+    == minutes.count(it => is_in(it, withheld.periods) or is_in(it, outages.periods))
+      - minutes.count(it => is_in(it, outages.periods))
+  claim tally.spare_left
+    == minutes.size - minutes.count(it => is_in(it, taken.periods) or is_in(it, outages.periods))
+}
