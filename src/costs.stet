@@ -12,7 +12,7 @@ import ./bills { Bill, Line }
 import ./periods { Period }
 import ./rates { hourly_rate, price }
 import ./record_rules { can_be_apportioned, lists_sessions_once }
-import ./records { BookedTime, Name, Records, Session, SharedTime, Work }
+import ./records { BookedTime, Name, Publication, Records, Session, SharedTime, Work }
 import ./shares
 
 pub type CostError = no_rate(booking: Name) | too_large(booking: Name)

@@ -1,4 +1,5 @@
-// Why the shares that are handed out add up to the shared time's minutes.
+// Why the shares that are handed out add up to the shared time's minutes, and why no cost depends
+// on what's published.
 part of costs
 
 // Handing out the shares of one booking adds their minutes to it, and none to any other.
@@ -34,4 +35,14 @@ proof fn only_its_minutes_grow(
   }
 
   permutation_sum(served, shared.sessions, id => minutes_charged(lines_of(after, id), shared.id))
+}
+
+// So a publication can only change a bill through its own session's withheld minutes.
+pub proof fn publications_change_no_cost(records: Records, others: List<Publication>, day: Date) {
+  require can_be_apportioned(records)
+
+  claim if full_costs(records, day) returns costs
+      and full_costs(Records { ..records, publications: others }, day) returns again {
+    identical(costs, again)
+  }
 }
