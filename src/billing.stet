@@ -4,15 +4,13 @@ part proofs/billing
 
 import json { Json }
 import time { Date }
+import ./beamlines { beamlines_in }
 import ./bill_rules {
   can_be_costed, has_beam, has_ended, is_bill_for, is_wholly_lost, minutes_between, minutes_charged,
   minutes_lost, minutes_on, minutes_to_share,
 }
-import ./beamlines { beamlines_in }
 import ./bills { Bill }
-import ./charge_rules {
-  has_freed_minute, is_due, is_part_of, minutes_due, tally_of, withholds_everything,
-}
+import ./charge_rules { has_freed_minute, is_due, is_part_of, tally_of, withholds_everything }
 import ./charges { bill_due, is_partly_published }
 import ./costs { full_costs }
 import ./deadlines { Deadline, approaching, are_approaching }

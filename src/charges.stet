@@ -3,13 +3,12 @@ part proofs/charges
 
 import time { Date }
 import ./bill_rules { is_bill_for, minute_of }
-import ./charge_rules {
-  Tally, cents_for, due_is_within_full, has_freed_minute, is_cut_from, is_dataset_lost, is_due,
-  is_held_back, is_part_of, is_taken_minute, is_withheld_minute, part_due, part_totals_what_is_due,
-  tally_fits, tally_of, was_taken_in,
-}
-import ./faults { are_outages_on, is_down }
 import ./bills { Bill, Line, Part }
+import ./charge_rules {
+  Tally, due_is_within_full, has_freed_minute, is_cut_from, is_due, is_part_of, is_taken_minute,
+  is_withheld_minute, part_totals_what_is_due, tally_fits, tally_of, was_taken_in,
+}
+import ./faults { are_outages_on }
 import ./periods { MinuteSet, Period, is_in }
 import ./promises { Withheld, is_withheld }
 import ./rates { price }
@@ -38,33 +37,16 @@ pub fn bill_due(
     is_withheld(it, published, day) and not is_covered(it, session, outages)
   })
 
-  prove every it in session.datasets {
-    is_covered(it, session, outages) == is_dataset_lost(it, session, records.faults)
-  }
-
-  prove every minute: Int {
-    is_in(minute, withheld.periods)
-      == is_withheld_minute(minute, session, records.faults, published, day)
-  }
+  taken = minutes_of(session, it => it.is_required)
+  proof counts_give_the_tally(session, records.faults, published, day, withheld, taken, outages)
 
   withheld_minutes = booked.minutes_in(withheld)
-  prove withheld_minutes == tally.withheld
-  if withheld_minutes == 0 or full.total == 0 { return none }
-
-  taken = minutes_of(session, it => it.is_required)
-  prove every minute: Int {
-    is_in(minute, taken.periods) == is_taken_minute(minute, session)
-  }
-
   taken_minutes = booked.minutes_in(taken)
-  prove taken_minutes == tally.taken
+  if withheld_minutes == 0 or full.total == 0 { return none }
   if withheld_minutes == taken_minutes { return full }
 
   withheld_left = booked.minutes_in_either(withheld, outages) - booked.minutes_in(outages)
   spare_left = booked.minutes() - booked.minutes_in_either(taken, outages)
-  proof counts_give_what_is_left(session, records.faults, published, day, withheld, taken, outages)
-  prove withheld_left == tally.withheld_left
-  prove spare_left == tally.spare_left
   bill = part_of_bill(full, Part { withheld_minutes, taken_minutes }, withheld_left, spare_left)
   proof part_totals_what_is_due(bill, full, tally)
   if bill.total > 0 { bill } else { none }
@@ -126,11 +108,8 @@ fn minutes_of(session: Session, is_chosen: pure fn(Dataset) -> Bool) -> MinuteSe
       == any it in session.datasets { is_chosen(it) and was_taken_in(minute, it, session) }
   }
 
-  MinuteSet.of(session.datasets.flat_map(it => if is_chosen(it) {
-    periods_of(it, session)
-  } else {
-    []
-  }))
+  chosen = session.datasets.flat_map(it => if is_chosen(it) { periods_of(it, session) } else { [] })
+  MinuteSet.of(chosen)
 }
 
 // Whether the set has every minute in which the dataset was taken.

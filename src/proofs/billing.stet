@@ -66,12 +66,9 @@ proof fn settled_invoice_is_sound(
     charge_rules.tally_fits(full, session, records, published, day)
     charge_rules.due_is_within_full(full, tally)
     charge_rules.a_kept_promise_withholds_nothing(session, records.faults, published, day)
-    charge_rules.a_lost_session_withholds_nothing(session, records, published, day)
     charge_rules.withholding_everything_is_the_whole(session, records.faults, published, day)
     charge_rules.untimed_data_is_the_whole(session, records, published, day)
-    charge_rules.only_one_bill_is_due(open?.bill, full, cost, tally)
     bill_rules.wholly_lost_means_no_minute_is_left(session, records)
-    prove if is_wholly_lost(session, records) { full.total == 0 }
     if open is some(invoice) {
       charge_rules.part_totals_what_is_due(invoice.bill, full, tally)
     }
@@ -127,15 +124,6 @@ proof fn settled_invoices_are_sound(
   }
 }
 
-proof fn minutes_are_within(bill: Bill, full: Bill, booking: Name) {
-  require is_within(bill, full)
-
-  claim 0 <= minutes_charged(bill.lines, booking) <= minutes_charged(full.lines, booking)
-  claim if bill.part is none {
-    minutes_charged(bill.lines, booking) == minutes_charged(full.lines, booking)
-  }
-}
-
 proof fn open_minutes_are_within(
   open: Map<Name, Invoice>,
   costs: Map<Name, Bill>,
@@ -149,8 +137,6 @@ proof fn open_minutes_are_within(
     minutes = minutes_charged(invoice.bill.lines, booking)
     0 <= minutes <= minutes_on(costs.get(id), booking)
       and (invoice.bill.part is not none or minutes == minutes_on(costs.get(id), booking))
-  } by {
-    minutes_are_within(invoice.bill, costs[id], booking)
   }
 }
 

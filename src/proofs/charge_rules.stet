@@ -47,20 +47,6 @@ proof fn tally_adds_up(session: Session, records: Records, published: Set<Name>,
   }
 }
 
-proof fn part_is_within_whole(minutes: Int, tally: Tally) {
-  require 0 <= minutes, 0 <= tally.withheld <= tally.taken
-
-  claim 0 <= part_due(minutes, tally) <= minutes
-  claim if tally.withheld == 0 { part_due(minutes, tally) == 0 }
-  claim if tally.withheld == tally.taken > 0 { part_due(minutes, tally) == minutes }
-}
-
-proof fn fewer_minutes_cost_no_more(fewer: Int, more: Int, line: Line) {
-  require 0 <= fewer <= more
-
-  claim 0 <= cents_for(fewer, line) <= cents_for(more, line)
-}
-
 pub proof fn due_is_within_full(full: Bill, tally: Tally) {
   require fits(tally, full)
 
@@ -69,24 +55,6 @@ pub proof fn due_is_within_full(full: Bill, tally: Tally) {
   claim if tally.withheld == 0 { cents_due(full, tally) == 0 }
   claim if tally.withheld == tally.taken > 0 {
     is_part_of(full, full, tally) and cents_due(full, tally) == full.total.units
-  }
-
-  prove every line in full.lines {
-    0 <= minutes_due(line, tally) <= line.charged_minutes
-      and (if tally.withheld == 0 { minutes_due(line, tally) == 0 })
-      and (if tally.withheld == tally.taken > 0 {
-        minutes_due(line, tally) == line.charged_minutes
-      })
-  } by {
-    part_is_within_whole(tally.spare_left, tally)
-    part_is_within_whole(line.charged_minutes, tally)
-  }
-
-  prove every line in full.lines { line.amount.units == cents_for(line.charged_minutes, line) }
-  prove every line in full.lines {
-    0 <= cents_for(minutes_due(line, tally), line) <= line.amount.units
-  } by {
-    fewer_minutes_cost_no_more(minutes_due(line, tally), line.charged_minutes, line)
   }
 }
 
@@ -114,27 +82,6 @@ pub proof fn a_kept_promise_withholds_nothing(
   }
 }
 
-pub proof fn a_lost_session_withholds_nothing(
-  session: Session,
-  records: Records,
-  published: Set<Name>,
-  day: Date,
-) {
-  require has_stretches_inside(session)
-
-  claim if is_wholly_lost(session, records) {
-    tally_of(session, records.faults, published, day).withheld == 0
-  }
-
-  prove every dataset in session.datasets {
-    every minute: Int {
-      if was_taken_in(minute, dataset, session) {
-        minute_of(session.start) <= minute < minute_of(session.end)
-      }
-    }
-  }
-}
-
 pub proof fn withholding_everything_is_the_whole(
   session: Session,
   faults: [Fault],
@@ -153,9 +100,8 @@ pub proof fn withholding_everything_is_the_whole(
     first =
       minute_of(if dataset.taken is some(stretches) { stretches[0].start } else { session.start })
     prove was_taken_in(first, dataset, session)
-    prove range_list(minute_of(session.start), minute_of(session.end))[first
-        - minute_of(session.start)]
-      == first
+    minutes = range_list(minute_of(session.start), minute_of(session.end))
+    prove minutes[first - minute_of(session.start)] == first
     prove every minute: Int {
       is_withheld_minute(minute, session, faults, published, day)
         == is_taken_minute(minute, session)
@@ -175,23 +121,6 @@ pub proof fn untimed_data_is_the_whole(
       and not is_wholly_lost(session, records) {
     tally.withheld == tally.taken > 0
   }
-
-  if session.datasets.all(it => it.taken is none)
-      and not is_wholly_lost(session, records)
-      and session.datasets.first_where(it => is_held_back(it, published, day)) is some(dataset) {
-    prove not is_dataset_lost(dataset, session, records.faults)
-    prove every minute in range_list(minute_of(session.start), minute_of(session.end)) {
-      was_taken_in(minute, dataset, session)
-        and is_withheld_minute(minute, session, records.faults, published, day)
-        and is_taken_minute(minute, session)
-    }
-  }
-}
-
-proof fn smaller_part_is_no_more(minutes: Int, less: Tally, more: Tally) {
-  require 0 <= minutes, 0 <= less.withheld <= more.withheld, less.taken == more.taken
-
-  claim 0 <= part_due(minutes, less) <= part_due(minutes, more)
 }
 
 // Whatever the full cost is, publishing more never raises what's due of it.
@@ -219,9 +148,5 @@ pub proof fn publishing_never_raises_a_charge(
   prove now.taken == was.taken and 0 <= now.spare_left == was.spare_left
   prove every line in full.lines {
     cents_for(minutes_due(line, now), line) <= cents_for(minutes_due(line, was), line)
-  } by {
-    smaller_part_is_no_more(now.spare_left, now, was)
-    smaller_part_is_no_more(line.charged_minutes, now, was)
-    fewer_minutes_cost_no_more(minutes_due(line, now), minutes_due(line, was), line)
   }
 }

@@ -1,7 +1,7 @@
-// Why counting two sets together gives the minutes of one that weren't lost.
+// Why counting the sets of minutes, alone and with the outages, gives a session's tally.
 part of charges
 
-proof fn counts_give_what_is_left(
+proof fn counts_give_the_tally(
   session: Session,
   faults: [Fault],
   published: Set<Name>,
@@ -21,6 +21,8 @@ proof fn counts_give_what_is_left(
 
   spec minutes = range_list(minute_of(session.start), minute_of(session.end))
   spec tally = tally_of(session, faults, published, day)
+  claim tally.withheld == minutes.count(it => is_in(it, withheld.periods))
+  claim tally.taken == minutes.count(it => is_in(it, taken.periods))
   claim tally.withheld_left
     == minutes.count(it => is_in(it, withheld.periods) or is_in(it, outages.periods))
       - minutes.count(it => is_in(it, outages.periods))
