@@ -348,14 +348,24 @@ fn bills_of_others(statement: Statement, session: Session) -> List<Bill> {
   })
 }
 
-test "publishing never raises a session's charge, and changes no other bill" (seed: u64) {
+test "withholding less never raises a session's charge, and changes no other bill" (seed: u64) {
   var rng = random.new(seed)
   var world = draw_past(edit rng)
   at = rng.below(world.sessions.size)
   session = world.sessions[at]
-  for dataset in session.datasets {
+  by_publishing = each(true, false)
+  for i, dataset in session.datasets {
     before = first_statement(world)
-    world.publications.push(paper(dataset.id, "2026-04-01"))
+    if by_publishing {
+      world.publications.push(paper(dataset.id, "2026-04-01"))
+    } else {
+      world.sessions[at].datasets[i] = Dataset {
+        ..dataset,
+        deadline: day("2026-04-01"),
+        kept_private_on: none,
+      }
+    }
+
     after = first_statement(world)
     expect after.sessions[at].charge is some(now)
       and before.sessions[at].charge is some(was)
