@@ -1,9 +1,9 @@
 # beamtime
 
 Beam time is free to teams that publish. This library finds the sessions whose results have been
-kept private or are overdue, invoices their full cost with their shares of setup and calibration,
-refunds them if publication follows, and lists the deadlines still to come. A small command drives
-it. NOTES.md has the choices that were made where SPEC.md is silent.
+kept private or are overdue, invoices the withheld part of their beam time and of their shares of
+setup and calibration, refunds them if publication follows, and lists the deadlines still to come. A
+small command drives it. NOTES.md has the choices that were made where SPEC.md is silent.
 
 ## The command
 
@@ -28,6 +28,22 @@ The first `issue` invoices two sessions, and the second refunds one of them:
 Booked and Lost are of the whole booking, and Charged is this session's part of what's left. A
 session whose every minute is lost to the facility's faults costs nothing, shares included.
 
+If its datasets say when they were taken, a session pays for just the part that's withheld. In
+sample/shift.json, one sample of four is private on 2026-06-01, and the full cost is 33,505.00:
+
+    Invoice 1, 2026-06-01, to Okafor for session shift-1
+    Reason: alloy is kept private
+    Part: 90 of the 360 minutes in which required data was taken
+    Minutes of       Booked  Lost  Charged  Per hour    Amount
+    beam shift-1        480    20      107  4,200.00  7,490.00
+    setup alignment     120     0       21    900.00    315.00
+    Total                                             7,805.00
+
+The beam line has the 80 withheld minutes that weren't lost, and a quarter of the 110 spare ones that
+weren't. The setup line has a quarter of the session's share of 87. Both are rounded down. In JSON,
+such a bill has `part`, with `withheld_minutes` and `taken_minutes`. The statement gives each
+session's Full cost and its Charge, which is the total of its open invoice.
+
 `preview` changes nothing, and may look into the future. `--on` defaults to today, `--within DAYS`
 shortens the list of deadlines, and `--json` prints JSON. The exit code is 1 if the records, the
 ledger or the day are refused, 2 for a wrong option or a file that can't be read or saved, and 3 if
@@ -43,7 +59,8 @@ offset, and dates are YYYY-MM-DD. A field in brackets is optional.
 |-|-|
 | `rate_tables` | `beamline`, `from` (a time), and the hourly rates `beam`, `setup` and `calibration` |
 | `sessions` | `id`, `team`, `beamline`, `start`, `end`, `datasets` |
-| a session's `datasets` | `id`, `deadline`, [`is_required`, true by default], [`kept_private_on`] |
+| a session's `datasets` | `id`, `deadline`, [`is_required`, true by default], [`kept_private_on`], [`taken`, or else the whole session] |
+| a dataset's `taken` | `start`, `end`, in whole minutes inside its session. There has to be one, and they may overlap |
 | `shared_time` | `id`, `work` (`setup` or `calibration`), `beamline`, `start`, `end`, `sessions` (ids) |
 | `faults` | `cause` (`facility` or `team`), [`beamline`, or else all of them], `start`, `end` |
 | `publications` | `id`, `published_on`, `datasets` (ids) |
@@ -76,35 +93,45 @@ fn main() {
 
 ## What's proved
 
-These are about `settle`, for any records, ledger and day. src/bill_rules.stet says what a right
-bill is, and src/record_rules.stet what consistent records are.
+These are about `settle`, for any records, ledger and day. src/bill_rules.stet says what a full
+cost is, src/charge_rules.stet what part of it is due, and src/record_rules.stet what consistent
+records are.
 
 - **Who pays.** Afterward, a session has no open invoice if each of its required datasets is
   published, or is within its deadline and not declared private. Any other session that's over has
-  one, to its own team, unless its bill comes to zero. There are no other open invoices.
+  one, to its own team, unless what's due comes to zero. There are no other open invoices.
 - **What's on an open invoice.** It has the session's beam time, one share of each setup and
   calibration that served it and is over, and nothing else. Each line has its booking's minutes,
   those that the facility's faults touched, and the rate for that work when the booking started. Its
   amount is the charged minutes at that rate, rounded down to the cent, and the total is their sum.
-- **Faults.** The beam line charges exactly the minutes that no fault of the facility's touched,
-  however the faults overlap. Shared time has its faults taken off before it's divided.
+- **The part.** The beam line charges the withheld minutes that weren't lost, plus the session's
+  part of the spare ones that weren't, and each other line that part of its share, rounded down. A
+  dataset that's wholly lost adds no withheld minutes. The bill has its withheld and taken minutes
+  unless they're equal.
+- **Never more than the whole.** No open invoice is for more than its session's full cost. It's for
+  exactly that if every required dataset is withheld and none is wholly lost, or if none of the
+  session's datasets has `taken`.
+- **Publishing.** More publications never raise what's due for a session, and change no full cost.
+- **Faults.** A full cost's beam line has exactly the minutes that no fault of the facility's
+  touched, however the faults overlap. Shared time has its faults taken off before it's divided.
 - **Lost sessions.** If the facility's faults touched every minute of a session, it has no open
   invoice afterward, and its full cost is zero once it's over.
-- **Shares.** Each is less than a minute from its exact proportion of the booked time of all the
-  sessions served, free and lost ones included. Once the shared time is over and all of those are
-  invoiced, the shares add up to exactly its minutes less its faults.
+- **Shares.** Before its part is taken, each is less than a minute from its exact proportion of the
+  booked time of all the sessions served, free and lost ones included. Once the shared time is over
+  and all of those are invoiced for the whole, the shares add up to exactly its minutes less its
+  faults.
 - **Nothing twice.** Between them, the open invoices never charge a booking for more than its
   minutes less its faults. A second run with the same records and day issues nothing.
 - **Reasons.** Each new document has the day's date. An invoice names just the datasets that are
   withheld, and how. A refund's reason is the one that NOTES.md gives.
-- **The statement.** It has each session's verdict and full cost, and exactly the new documents. Its
-  deadlines are each awaited dataset once and nothing else, soonest first.
+- **The statement.** It has each session's verdict, full cost and charge, and exactly the new
+  documents. Its deadlines are each awaited dataset once and nothing else, soonest first.
 - **Refusals.** Records are refused as contradictory exactly when they break a rule in
-  src/record_rules.stet, such as by a repeated id, a minute of a beamline that's booked twice or
-  rates for a beamline with no bookings. Others are refused for the ledger's sake exactly when it
-  has a later document, or an open invoice for a session that they lack. The rest are refused only
-  if a booking that's over has no rate, or could cost too much to count. A refusal leaves the ledger
-  as it was, and any other run only adds documents to it.
+  src/record_rules.stet, such as by a repeated id, a minute of a beamline that's booked twice, a
+  stretch outside its session or rates for a beamline with no bookings. Others are refused for the
+  ledger's sake exactly when it has a later document, or an open invoice for a session that they
+  lack. The rest are refused only if a booking that's over has no rate, or could cost too much to
+  count. A refusal leaves the ledger as it was, and any other run only adds documents to it.
 
 Of the command, it's proved that `preview` and `history` write no file, and that `issue` returns its
 statement to be printed only once its update of the ledger file has succeeded. `issue` settles only
@@ -122,8 +149,8 @@ its refunds, is that session's one open invoice or nothing.
 The proofs stop short of these.
 
 - Which sessions get the odd minutes of shared time, and the order of the shares on a bill. So it's
-  only tested that the order of the records never changes a bill, and that losing a session
-  moves not even an odd minute onto another's.
+  only tested that the order of the records never changes a bill, and that neither losing a session
+  nor a change in what it withholds moves even an odd minute onto another's.
 - That `settle` doesn't panic, as it would if the ledger's check failed, and that a refusal names
   the right record.
 - Reading and writing JSON, the text of statements and refusals, and the rest of the command,
@@ -131,10 +158,11 @@ The proofs stop short of these.
 - That another project can add the library and run the example above, and how long a run takes.
 
 Generated histories are compared with a minute-by-minute model, on every line of every statement.
-They have ties, bookings at midnight and still to come, changes of rate, faults with seconds, lost
-sessions, publications and corrections, and each step is run again with the records shuffled.
-`issue` is tested against crashes, power cuts, lost output and runs at the same time, and on the two
-ledgers in sample/, which earlier versions wrote.
+They have ties, bookings at midnight and still to come, changes of rate, faults with seconds,
+overlapping stretches, lost sessions and datasets, publications and corrections, and each step is
+run again with the records shuffled. `issue` is tested against crashes, power cuts, lost output and
+runs at the same time, and on the two ledgers in sample/, which earlier versions wrote.
 
 Time and memory grow in step with the records, for a given number of beamlines. Invoicing 300,000
-sessions with 100,000 faults takes about four seconds and 1 GB, or 2.5 GB with `--json`.
+sessions with 100,000 faults takes about four seconds and 1 GB, or 2.5 GB with `--json`. One
+session with a million stretches takes about a second.
