@@ -60,9 +60,9 @@
   invoice if that leaves nothing withheld.
 - A refund's reason is `published` if the session is free again and any dataset that its invoice
   named has been published, and `waived` if it's free again otherwise.
-- If the session isn't free, the reason is `partly_published` if one of its datasets that the invoice
-  named has been published, and was taken in a minute in which no dataset that's now withheld, lost
-  or not, was taken. That holds whatever else has changed. Otherwise it's `corrected`.
+- If the session isn't free, the reason is `partly_published` if one of its datasets that the
+  invoice named has been published, and was taken in a minute in which no dataset that's now
+  withheld, lost or not, was taken. That holds whatever else has changed. If not, it's `corrected`.
 - A refund doesn't depend on payment, which isn't recorded.
 - Records that lack a session with an open invoice are refused. `issue` never creates a ledger.
 - A booking is priced at its own beamline's rates when it starts. Every booking that's over needs a

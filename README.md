@@ -39,9 +39,9 @@ sample/shift.json, one sample of four is private on 2026-06-01, and the full cos
     setup alignment     120     0       21    900.00    315.00
     Total                                             7,805.00
 
-The beam line has the 80 withheld minutes that weren't lost, and a quarter of the 110 spare ones that
-weren't. The setup line has a quarter of the session's share of 87. Both are rounded down. In JSON,
-such a bill has `part`, with `withheld_minutes` and `taken_minutes`. The statement gives each
+The beam line has the 80 withheld minutes that weren't lost, and a quarter of the 110 spare ones
+that weren't. The setup line has a quarter of the session's share of 87. Both are rounded down. In
+JSON, such a bill has `part`, with `withheld_minutes` and `taken_minutes`. The statement gives each
 session's Full cost and its Charge, which is the total of its open invoice.
 
 `preview` changes nothing, and may look into the future. `--on` defaults to today, `--within DAYS`
@@ -165,4 +165,4 @@ runs at the same time, and on the two ledgers in sample/, which earlier versions
 
 Time and memory grow in step with the records, for a given number of beamlines. Invoicing 300,000
 sessions with 100,000 faults takes about four seconds and 1 GB, or 2.5 GB with `--json`. One
-session with a million stretches takes about a second.
+session with a million stretches takes a second or two.
