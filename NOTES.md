@@ -1,9 +1,10 @@
 # Notes
 
 ## Open questions
-- Should a bill have its Part line when the part is under the whole, but happens to come to the full
-  cost? That takes a session whose other minutes were all lost, and that has no shares to pay. For
-  now it does: "the whole" is read as all of the taken minutes, and not as an amount.
+- Should a session pay its whole minimum if it had fewer minutes of beam than that, because it was
+  short or the facility's faults took the rest? That would break rules 3, 4 and 9. For now it pays
+  for just the minutes that it had, so 45 with a minimum of 60. If that raises its bill, the Minimum
+  line still gives the table's 60.
 
 ## Rules that must always hold
 1. A session stays free only while each of its required datasets is published or within its
@@ -22,6 +23,9 @@
    that, unless one of them is wholly lost.
 10. Records without `taken` are billed by the whole session, with no part and no `partly_published`
     refund. Ledgers from earlier versions open, and nothing in them is reissued for lack of a part.
+11. A minimum never lowers a bill, and a session with no withheld minutes pays nothing.
+12. Records with no minimum are billed as they were before there were minimums, and nothing in an
+    earlier ledger is reissued for lack of one.
 
 ## Other rules
 - A dataset was taken in the stretches of its `taken`, or else in its whole session. Stretches are
@@ -35,6 +39,14 @@
   Each is rounded down to a minute, a share is listed even at zero, and the facility bears the rest.
 - With no withheld minutes there's nothing to pay, even if the session is chargeable.
 - A bill shows its withheld and taken minutes, on its invoice and its refund, unless they're equal.
+  That holds even if its total is the full cost.
+- A session's minimum is the `minimum_minutes` of the table that prices its beam time. A table
+  without one has no minimum, whatever earlier tables had. Any number but a whole one, 0 or more and
+  written with no point or exponent, is refused by the field's name.
+- If a session has withheld minutes, its beam line is raised to its minimum, or to all its minutes
+  that weren't lost if those are fewer. That's once for the session, and its shares aren't raised.
+- A bill shows its minimum, on its invoice and its refund, only if that added minutes to its beam
+  line, even at a rate of zero. So a bill for the whole never does.
 - A session's Charge is the total of its open invoice after the run, or 0.00 if it has none. It's
   left out until the session is over.
 - A late publication is refunded, however late. Whatever is still withheld is invoiced afresh.
@@ -53,9 +65,10 @@
 - A day before the ledger's last document is refused, in a preview too.
 - Each invoice is for one session, and none is issued for a total of zero.
 - An invoice is never amended. If a late fault, a new rate, a later calibration or any other change
-  alters its lines, its team or the two numbers of its part, it's refunded whole and whatever is due
-  is invoiced afresh. Otherwise it stands, even if other datasets are now the withheld ones. A bill
-  for the whole has no such numbers, so it stands if just its taken minutes change.
+  alters its lines, its team, the two numbers of its part or the minimum that it shows, it's
+  refunded whole and whatever is due is invoiced afresh. Otherwise it stands, even if other datasets
+  are now the withheld ones. A bill for the whole has no such numbers, so it stands if just its
+  taken minutes change.
 - Extending a deadline, withdrawing a declaration or marking a dataset as not required refunds the
   invoice if that leaves nothing withheld.
 - A refund's reason is `published` if the session is free again and any dataset that its invoice
