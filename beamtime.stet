@@ -35,6 +35,7 @@ pub type Publication = records.Publication
 pub type Name = records.Name
 pub type Money = records.Money
 pub type Amount = records.Amount
+pub type Minutes = records.Minutes
 pub type BookedTime = records.BookedTime
 pub type Work = records.Work
 pub type SharedWork = records.SharedWork

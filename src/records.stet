@@ -9,6 +9,8 @@ pub type Name = Text where not it.is_blank(), "can't be blank"
 pub type Money = Decimal(2)
 pub type Amount = Money where it >= 0
 
+pub type Minutes = Int where it >= 0
+
 pub type BookedTime = Moment where is_whole_minute(it), "must be a whole minute"
 
 pub data Records {
@@ -28,6 +30,7 @@ pub data RateTable {
   beam: Amount,
   setup: Amount,
   calibration: Amount,
+  minimum_minutes: Minutes? = none,  // The least beam time that a session is charged for, if any.
 }
 
 pub data Session {

@@ -54,3 +54,21 @@ test "a rate is a whole number of cents, and isn't negative" {
     ..,
   }
 }
+
+fn with_minimum(minutes: Str) -> Text {
+  rates = `"beamline":"north","from":"2026-01-01T00:00:00Z","beam":1,"setup":1,"calibration":1`
+  `{"rate_tables":[{` + rates + `,"minimum_minutes":` + minutes + "}]}"
+}
+
+test "a minimum is any whole number, 0 or more" {
+  minutes = each(0, 60, Int.max_value())
+  expect Records.from_json(with_minimum("{minutes}")).rate_tables[0].minimum_minutes == minutes
+}
+
+test "any other minimum is refused by the field's name" {
+  minutes = each("-1", "0.5", "59.999", "1e30", "9223372036854775808", `"60"`)
+  expect Records.from_json(with_minimum(minutes)) fails json.Error {
+    path: "rate_tables[0].minimum_minutes",
+    ..,
+  }
+}
