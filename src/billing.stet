@@ -308,7 +308,7 @@ pub fn settle(edit ledger: Ledger, records: Records, day: Date) -> Statement {
     }
 
     due = if costs.get(session.id) is some(full) {
-      bill_due(records, full, session, beamlines[session.beamline].outages, published, day)
+      bill_due(records, full, session, beamlines[session.beamline], published, day)
     } else {
       none
     }

@@ -146,6 +146,31 @@ test "an invoice is replaced if its part's numbers change, even with the same li
     == ["2: refund ada 440.00 of 1, corrected", "3: invoice ada 440.00"]
 }
 
+test "adding, changing or removing a minimum corrects an invoice only if it alters it" {
+  var (ledger, records) = after_keeping_a_third()
+  records.rate_tables[0].minimum_minutes = 40
+  expect issue(edit ledger, records, "2026-05-01") == []
+  records.rate_tables[0].minimum_minutes = 41
+  expect issue(edit ledger, records, "2026-05-02")
+    == ["2: refund ada 440.00 of 1, corrected", "3: invoice ada 450.00"]
+  records.rate_tables[0].minimum_minutes = 60
+  expect issue(edit ledger, records, "2026-05-03")
+    == ["4: refund ada 450.00 of 3, corrected", "5: invoice ada 640.00"]
+  records.rate_tables[0].minimum_minutes = none
+  expect issue(edit ledger, records, "2026-05-04")
+    == ["6: refund ada 640.00 of 5, corrected", "7: invoice ada 440.00"]
+}
+
+test "an invoice is replaced if the minimum that it shows changes, even with the same lines" {
+  var (ledger, records) = after_keeping_a_third()
+  records.rate_tables[0].minimum_minutes = 120
+  expect issue(edit ledger, records, "2026-05-01")
+    == ["2: refund ada 440.00 of 1, corrected", "3: invoice ada 1240.00"]
+  records.rate_tables[0].minimum_minutes = 121
+  expect issue(edit ledger, records, "2026-05-02")
+    == ["4: refund ada 1240.00 of 3, corrected", "5: invoice ada 1240.00"]
+}
+
 test "an invoice for the whole stands when its data is given times" {
   var (ledger, records) = after_a_missed_deadline()
   records.sessions[0].datasets[0] = shot("a-data", "09:00", "09:30")

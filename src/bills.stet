@@ -1,6 +1,6 @@
 // What a session costs, in full or in part, line by line.
 import json { Json }
-import ./records { Amount, Money, Name, Work }
+import ./records { Amount, Minutes, Money, Name, Work }
 
 // A session's own beam time, or its share of a setup or a calibration.
 pub data Line {
@@ -22,7 +22,8 @@ pub type Bill {
   pub readonly team: Name,
   pub readonly lines: List<Line>,
   pub readonly total: Amount,
-  pub readonly part: Part? = none,  // None on a bill for the whole.
+  pub readonly part: Part? = none,                // None on a bill for the whole.
+  pub readonly minimum_minutes: Minutes? = none,  // None unless it raised the beam line.
 }
   claim @total.units == @lines.sum(line => line.amount.units)
 
@@ -35,6 +36,7 @@ internal fn Bill.of(
   take team: Name,
   take lines: List<Line>,
   part: Part? = none,
+  minimum_minutes: Minutes? = none,
 ) -> Bill? {
   claim (result is none) == ((old lines).sum(line => line.amount.units) > Int.max_value())
   claim if result is some(bill) {
@@ -42,9 +44,10 @@ internal fn Bill.of(
       and bill.team == old team
       and bill.lines == old lines
       and bill.part == part
+      and bill.minimum_minutes == minimum_minutes
   }
 
   var total: Money = 0
   for line in lines { total = try total.checked_add(line.amount) }
-  Bill { session, team, lines, total, part }
+  Bill { session, team, lines, total, part, minimum_minutes }
 }

@@ -2,6 +2,7 @@
 part proofs/charges
 
 import time { Date }
+import ./beamlines { Beamline }
 import ./bill_rules { is_bill_for, minute_of }
 import ./bills { Bill, Line, Part }
 import ./charge_rules {
@@ -12,20 +13,19 @@ import ./faults { are_outages_on }
 import ./periods { MinuteSet, Period, is_in }
 import ./promises { Withheld, is_withheld }
 import ./rates { price }
-import ./records { Dataset, Fault, Name, Records, Session }
+import ./records { Dataset, Fault, Minutes, Name, Records, Session }
 
-// `full` is the session's full cost, and `outages` are those of its beamline. Returns none if
-// there's nothing to pay.
+// `full` is the session's full cost. Returns none if there's nothing to pay.
 pub fn bill_due(
   records: Records,
   full: Bill,
   session: Session,
-  outages: MinuteSet,
+  beamline: Beamline,
   published: Set<Name>,
   day: Date,
 ) -> Bill? {
   proved require is_bill_for(full, session, records, day)
-  proved require are_outages_on(outages, records.faults, session.beamline)
+  proved require are_outages_on(beamline.outages, records.faults, session.beamline)
 
   spec tally = tally_of(session, records.faults, published, day)
   claim is_due(result, full, tally)
@@ -33,6 +33,7 @@ pub fn bill_due(
   proof tally_fits(full, session, records, published, day)
   proof due_is_within_full(full, tally)
   booked = session.period()
+  outages = beamline.outages
   withheld = minutes_of(session, it => {
     is_withheld(it, published, day) and not is_covered(it, session, outages)
   })
@@ -47,13 +48,21 @@ pub fn bill_due(
 
   withheld_left = booked.minutes_in_either(withheld, outages) - booked.minutes_in(outages)
   spare_left = booked.minutes() - booked.minutes_in_either(taken, outages)
-  bill = part_of_bill(full, Part { withheld_minutes, taken_minutes }, withheld_left, spare_left)
+  rates = beamline.rates.in_force(session.start) else panic("a session with a full cost has rates")
+  part = Part { withheld_minutes, taken_minutes }
+  bill = part_of_bill(full, part, withheld_left, spare_left, rates.minimum_minutes else 0)
   proof part_totals_what_is_due(bill, full, tally)
   if bill.total > 0 { bill } else { none }
 }
 
 // `withheld_left` and `spare_left` are the session's minutes of each kind that weren't lost.
-fn part_of_bill(full: Bill, part: Part, withheld_left: Size, spare_left: Size) -> Bill {
+fn part_of_bill(
+  full: Bill,
+  part: Part,
+  withheld_left: Size,
+  spare_left: Size,
+  minimum: Minutes,
+) -> Bill {
   claim is_part_of(result, full, Tally {
     taken: part.taken_minutes,
     withheld: part.withheld_minutes,
@@ -61,13 +70,19 @@ fn part_of_bill(full: Bill, part: Part, withheld_left: Size, spare_left: Size) -
     spare_left,
   })
 
+  beam_minutes = withheld_left + part_of(spare_left, part)
+
+  // Not even a minimum charges for minutes that were lost, or that the session never booked.
+  least = min(minimum, full.lines[0].charged_minutes)
   lines = full.lines.map(line => if line.work == :beam {
-    cut_to(line, withheld_left + part_of(spare_left, part))
+    cut_to(line, max(beam_minutes, least))
   } else {
     cut_to(line, part_of(line.charged_minutes, part))
   })
 
-  Bill.of(full.session, full.team, lines, part) else panic("a part costs no more than the whole")
+  shown_minimum = if beam_minutes < least { minimum } else { none }
+  Bill.of(full.session, full.team, lines, part, shown_minimum)
+    else panic("a part costs no more than the whole")
 }
 
 // Rounds down to a minute.

@@ -18,7 +18,7 @@ pub data Refund { number: Int, date: Date, invoice: Int, reason: RefundReason, b
 pub type RefundReason =
   | published         // Data that was withheld has been published.
   | waived            // There's another reason, such as a deadline that was extended.
-  | corrected         // Its cost, its part or its team has changed.
+  | corrected         // Its cost, its part, its minimum or its team has changed.
   | partly_published  // Data has been published from minutes that are no longer withheld.
 
 pub fn Document.number(self) -> Int {

@@ -7,8 +7,8 @@ import ./costs { full_costs }
 import ./ledger { Ledger }
 import ./model { Model, cents_due, has_bookings, is_dataset_lost }
 import ./records {
-  Amount, Dataset, Fault, Money, Name, Publication, RateTable, Records, Session, SharedTime,
-  Stretch, Stretches,
+  Amount, Dataset, Fault, Minutes, Money, Name, Publication, RateTable, Records, Session,
+  SharedTime, Stretch, Stretches,
 }
 import ./samples { day, paper }
 import ./validation { Problem }
@@ -46,6 +46,11 @@ fn draw_rate(edit rng: Rng) -> Amount {
   Money.units(pick(edit rng, [0, 1, 60_000, rng.below(99_999), rng.below(99_999)]))
 }
 
+// Sessions have at most 20 minutes, so a minimum is often more than one had.
+fn draw_minimum(edit rng: Rng) -> Minutes? {
+  if rng.chance(0.4) { none } else { pick(edit rng, [0, 5, 10, 20, rng.below(30), rng.below(30)]) }
+}
+
 fn draw_rates(edit rng: Rng, beamline: Str, from: Moment) -> RateTable {
   RateTable {
     beamline,
@@ -53,6 +58,7 @@ fn draw_rates(edit rng: Rng, beamline: Str, from: Moment) -> RateTable {
     beam: draw_rate(edit rng),
     setup: draw_rate(edit rng),
     calibration: draw_rate(edit rng),
+    minimum_minutes: draw_minimum(edit rng),
   }
 }
 
@@ -136,6 +142,7 @@ type Step =
   | lose_dataset
   | withdraw_fault
   | set_rates
+  | change_minimums
   | publish
   | retract
   | keep_private
@@ -183,6 +190,9 @@ fn apply(edit rng: Rng, edit world: Records, edit today: Date, step: Step) {
       rates = draw_rates(edit rng, pick(edit rng, beamlines), from)
       world.rate_tables.retain(it => it.beamline != rates.beamline or it.from != from)
       world.rate_tables.push(rates)
+    }
+    :change_minimums => for edit it in world.rate_tables {
+      it.minimum_minutes = draw_minimum(edit rng)
     }
     :publish => world.publications.push(Publication {
       id: "paper {rng.next()}",

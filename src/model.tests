@@ -6,7 +6,7 @@ import ./bills { Bill, Line, Part }
 import ./deadlines { Deadline }
 import ./documents { Document, Invoice, Refund, RefundReason }
 import ./promises { Withheld }
-import ./records { Dataset, Money, Records, Session, SharedTime, Work }
+import ./records { Dataset, Money, RateTable, Records, Session, SharedTime, Work }
 
 fn is_out(world: Records, dataset: Str, today: Date) -> Bool {
   world.publications.any(it => it.published_on <= today and it.datasets.any(id => id == dataset))
@@ -62,6 +62,12 @@ fn is_down(world: Records, beamline: Str, now: Moment) -> Bool {
   })
 }
 
+fn rates_at(world: Records, beamline: Str, start: Moment) -> RateTable {
+  tables = world.rate_tables.sorted_by(it => it.from)
+  tables.last_where(it => it.beamline == beamline and it.from <= start)
+    else panic("each beamline has rates from the start")
+}
+
 // Returns the line for a whole booking, as if one session paid for all of it.
 fn whole_line(
   world: Records,
@@ -78,9 +84,7 @@ fn whole_line(
     now += 1m
   }
 
-  tables = world.rate_tables.sorted_by(it => it.from)
-  rates = tables.last_where(it => it.beamline == beamline and it.from <= start)
-    else panic("each beamline has rates from the start")
+  rates = rates_at(world, beamline, start)
   unpriced = Line {
     booking: id,
     work,
@@ -173,14 +177,25 @@ fn bill_due(world: Records, session: Session, today: Date) -> Bill? {
   }
 
   if kept == 0 { return none }
-  var lines: List<Line> = [charging(full.lines[0], kept_left + spare_left * kept / taken)]
+  var beam = kept_left + spare_left * kept / taken
+  var raised_by: Int? = none
+  if rates_at(world, session.beamline, session.start).minimum_minutes is some(minimum) {
+    left = minutes_of(session).count(now => not is_down(world, session.beamline, now))
+    while beam < minimum and beam < left {
+      beam += 1
+      raised_by = minimum
+    }
+  }
+
+  var lines: List<Line> = [charging(full.lines[0], beam)]
   for share in full.lines[1..] {
     lines.push(charging(share, share.charged_minutes * kept / taken))
   }
 
   if lines.all(line => line.amount == 0) { return none }
   part = if kept < taken { Part { withheld_minutes: kept, taken_minutes: taken } } else { none }
-  Bill.of(session.id, session.team, lines, part) else panic("the model's bills are small")
+  Bill.of(session.id, session.team, lines, part, raised_by)
+    else panic("the model's bills are small")
 }
 
 fn is_partly_out(world: Records, session: Session, invoice: Invoice, today: Date) -> Bool {
