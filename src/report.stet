@@ -68,6 +68,7 @@ fn bill_text(title: Str, reason: Str, bill: Bill) -> Text {
   one_line("{title}, to {bill.team} for session {bill.session}")
     + one_line("Reason: {reason}")
     + (bill.part.map(part_text) else "")
+    + (bill.minimum_minutes.map(minutes => "Minimum: {minutes} minutes of beam time\n") else "")
     + table_text(header, rows, [:left, :right, :right, :right, :right, :right])
 }
 
