@@ -398,3 +398,25 @@ test "withholding everything costs the full cost, or no more if some was lost" (
     }
   }
 }
+
+test "a minimum lowers no bill, and adds only beam time that the session had" (seed: u64) {
+  var rng = random.new(seed)
+  var world = draw_past(edit rng)
+  for it in world.sessions.flat_map(session => session.datasets) {
+    if rng.chance(0.5) { world.publications.push(paper(it.id, "2026-04-01")) }
+  }
+
+  var with_minimums = Ledger.new(), without = Ledger.new()
+  _ = settle(edit with_minimums, world, day("2026-04-01"))
+  for edit it in world.rate_tables { it.minimum_minutes = none }
+  _ = settle(edit without, world, day("2026-04-01"))
+
+  for id, invoice in without.open_invoices {
+    was = invoice.bill
+    now = with_minimums.open_invoices[id].bill
+    beam = now.lines[0]
+    expect now.total >= was.total and now.lines[1..] == was.lines[1..] and now.part == was.part
+    expect beam.charged_minutes <= beam.booked_minutes - beam.lost_minutes
+    expect (now.minimum_minutes is none) == (beam == was.lines[0])
+  }
+}
