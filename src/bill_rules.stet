@@ -33,7 +33,14 @@ pub spec fn rate_for(rates: RateTable, work: Work) -> Amount {
   }
 }
 
-// Whether this is the rate for the work in the beamline's latest table that had started.
+// Whether this is the beamline's latest table that had started.
+pub spec fn is_in_force(rates: RateTable, tables: [RateTable], beamline: Name, at: Moment) -> Bool {
+  rates.beamline == beamline and rates.from <= at and tables.all(other => {
+    other.beamline != beamline or other.from <= rates.from or at < other.from
+  })
+}
+
+// Whether this is the rate for the work in the table that's in force.
 pub spec fn is_rate_at(
   rate: Amount,
   records: Records,
@@ -42,12 +49,7 @@ pub spec fn is_rate_at(
   at: Moment,
 ) -> Bool {
   any rates in records.rate_tables {
-    rates.beamline == beamline
-      and rates.from <= at
-      and rate == rate_for(rates, work)
-      and records.rate_tables.all(other => {
-        other.beamline != beamline or other.from <= rates.from or at < other.from
-      })
+    is_in_force(rates, records.rate_tables, beamline, at) and rate == rate_for(rates, work)
   }
 }
 
@@ -147,6 +149,7 @@ pub spec fn is_bill_for(bill: Bill, session: Session, records: Records, day: Dat
   bill.session == session.id
     and bill.team == session.team
     and bill.part is none
+    and bill.minimum_minutes is none
     and are_lines_for(bill.lines, session, records, day)
 }
 

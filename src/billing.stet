@@ -10,7 +10,9 @@ import ./bill_rules {
   minutes_lost, minutes_on, minutes_to_share,
 }
 import ./bills { Bill }
-import ./charge_rules { has_freed_minute, is_due, is_part_of, tally_of, withholds_everything }
+import ./charge_rules {
+  has_freed_minute, is_due, is_part_of, minimum_of, tally_of, withholds_everything,
+}
 import ./charges { bill_due, is_partly_published }
 import ./costs { full_costs }
 import ./deadlines { Deadline, approaching, are_approaching }
@@ -64,7 +66,8 @@ pub spec fn are_all_settled(
   day: Date,
 ) -> Bool {
   every it in sessions {
-    is_due(open.get(it.id)?.bill, costs.get(it.id), tally_of(it, records.faults, published, day))
+    tally = tally_of(it, records.faults, published, day)
+    is_due(open.get(it.id)?.bill, costs.get(it.id), tally, minimum_of(it, records.rate_tables))
   }
 }
 
@@ -84,9 +87,9 @@ pub spec fn is_settled_whole(
   }
 }
 
-// However the part is worked out, an invoice is never for a promise that was kept, for a session
-// that got no beam, or for more than the full cost. It's for just that if everything is withheld,
-// or if no dataset says when it was taken.
+// Whatever the part and the minimum are, an invoice is never for a promise that was kept, for a
+// session that got no beam, or for more than the full cost. It's for just that if everything is
+// withheld, or if no dataset says when it was taken.
 pub spec fn does_no_harm(
   open: Invoice?,
   session: Session,
@@ -220,7 +223,12 @@ pub fn settle(edit ledger: Ledger, records: Records, day: Date) -> Statement {
           and not keeps_promise(session, out, day)
           and full_costs(records, day).get(id) is some(full)
           and is_bill_for(full, session, records, day)
-          and is_part_of(invoice.bill, full, tally_of(session, records.faults, out, day))
+          and is_part_of(
+            invoice.bill,
+            full,
+            tally_of(session, records.faults, out, day),
+            minimum_of(session, records.rate_tables),
+          )
       }
     }
   }

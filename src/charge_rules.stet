@@ -4,13 +4,13 @@ part proofs/charge_rules
 
 import time { Date }
 import ./bill_rules {
-  is_bill_for, is_priced, is_wholly_lost, minute_of, minutes_between, minutes_lost,
+  is_bill_for, is_in_force, is_priced, is_wholly_lost, minute_of, minutes_between, minutes_lost,
 }
 import ./bills { Bill, Line }
 import ./faults { is_down }
 import ./promises { Withheld, is_breach, keeps_promise }
 import ./record_rules { has_stretches_inside }
-import ./records { Dataset, Fault, Name, Records, Session }
+import ./records { Dataset, Fault, Name, RateTable, Records, Session }
 
 pub spec fn was_taken_in(minute: Int, dataset: Dataset, session: Session) -> Bool {
   if dataset.taken is some(stretches) {
@@ -87,8 +87,15 @@ pub spec fn part_due(minutes: Int, tally: Tally) -> Int {
   if tally.taken > 0 { minutes * tally.withheld / tally.taken } else { 0 }
 }
 
-// The minutes to pay for, of a line of the session's full cost.
-pub spec fn minutes_due(line: Line, tally: Tally) -> Int {
+// The minimum of the table that prices the session's beam time, or zero if that has none.
+pub spec fn minimum_of(session: Session, tables: [RateTable]) -> Int {
+  rates =
+    tables.first_where(it => is_in_force(it, tables, session.beamline, session.start)) else return 0
+  rates.minimum_minutes else 0
+}
+
+// The minutes to pay for, of a line of the session's full cost, if there's no minimum.
+pub spec fn usual_minutes(line: Line, tally: Tally) -> Int {
   if line.work == :beam {
     tally.withheld_left + part_due(tally.spare_left, tally)
   } else {
@@ -96,10 +103,27 @@ pub spec fn minutes_due(line: Line, tally: Tally) -> Int {
   }
 }
 
+// It's the beam line of a session with withheld minutes, and would charge fewer than both the
+// minimum and the minutes that weren't lost.
+pub spec fn is_raised(line: Line, tally: Tally, minimum: Int) -> Bool {
+  line.work == :beam
+    and tally.withheld > 0
+    and usual_minutes(line, tally) < minimum
+    and usual_minutes(line, tally) < line.charged_minutes
+}
+
+pub spec fn minutes_due(line: Line, tally: Tally, minimum: Int) -> Int {
+  if is_raised(line, tally, minimum) {
+    min(minimum, line.charged_minutes)
+  } else {
+    usual_minutes(line, tally)
+  }
+}
+
 pub spec fn cents_for(minutes: Int, line: Line) -> Int { minutes * line.hourly_rate.units / 60 }
 
-pub spec fn cents_due(full: Bill, tally: Tally) -> Int {
-  full.lines.sum(line => cents_for(minutes_due(line, tally), line))
+pub spec fn cents_due(full: Bill, tally: Tally, minimum: Int) -> Int {
+  full.lines.sum(line => cents_for(minutes_due(line, tally, minimum), line))
 }
 
 // The line differs from that of the full cost only in its minutes and their price.
@@ -109,13 +133,17 @@ pub spec fn is_cut_from(line: Line, full: Line, minutes: Int) -> Bool {
     and full == Line { ..line, charged_minutes: full.charged_minutes, amount: full.amount }
 }
 
-// The bill has what's due of each line of the full cost, and shows its part unless that's the
-// whole.
-pub spec fn is_part_of(bill: Bill, full: Bill, tally: Tally) -> Bool {
+// The bill has what's due of each line of the full cost. It shows its part unless that's the whole,
+// and its minimum just if that raised it.
+pub spec fn is_part_of(bill: Bill, full: Bill, tally: Tally, minimum: Int) -> Bool {
   bill.session == full.session
     and bill.team == full.team
     and bill.lines.size == full.lines.size
-    and (every i, line in full.lines { is_cut_from(bill.lines[i], line, minutes_due(line, tally)) })
+    and (every i, line in full.lines {
+      is_cut_from(bill.lines[i], line, minutes_due(line, tally, minimum))
+    })
+    and (bill.minimum_minutes is not none) == full.lines.any(it => is_raised(it, tally, minimum))
+    and (if bill.minimum_minutes is some(shown) { shown == minimum })
     and if bill.part is some(part) {
       part.withheld_minutes == tally.withheld and part.taken_minutes == tally.taken
     } else {
@@ -125,9 +153,9 @@ pub spec fn is_part_of(bill: Bill, full: Bill, tally: Tally) -> Bool {
 
 // There's a bill exactly when there's something to pay, and it's the right one. `cost` is the
 // session's full cost, if it's over.
-pub spec fn is_due(due: Bill?, cost: Bill?, tally: Tally) -> Bool {
-  if cost is some(full) and cents_due(full, tally) > 0 {
-    due is some(bill) and is_part_of(bill, full, tally)
+pub spec fn is_due(due: Bill?, cost: Bill?, tally: Tally, minimum: Int) -> Bool {
+  if cost is some(full) and cents_due(full, tally, minimum) > 0 {
+    due is some(bill) and is_part_of(bill, full, tally, minimum)
   } else {
     due is none
   }

@@ -7,12 +7,12 @@ import ./bill_rules { is_bill_for, minute_of }
 import ./bills { Bill, Line, Part }
 import ./charge_rules {
   Tally, due_is_within_full, has_freed_minute, is_cut_from, is_due, is_part_of, is_taken_minute,
-  is_withheld_minute, part_totals_what_is_due, tally_fits, tally_of, was_taken_in,
+  is_withheld_minute, minimum_of, part_totals_what_is_due, tally_fits, tally_of, was_taken_in,
 }
 import ./faults { are_outages_on }
 import ./periods { MinuteSet, Period, is_in }
 import ./promises { Withheld, is_withheld }
-import ./rates { price }
+import ./rates { is_history_of, price }
 import ./records { Dataset, Fault, Minutes, Name, Records, Session }
 
 // `full` is the session's full cost. Returns none if there's nothing to pay.
@@ -26,12 +26,15 @@ pub fn bill_due(
 ) -> Bill? {
   proved require is_bill_for(full, session, records, day)
   proved require are_outages_on(beamline.outages, records.faults, session.beamline)
+  proved require is_history_of(beamline.rates, records.rate_tables, session.beamline)
+  proved require records.rate_tables.all_distinct(rates => (rates.beamline, rates.from))
 
   spec tally = tally_of(session, records.faults, published, day)
-  claim is_due(result, full, tally)
+  spec minimum = minimum_of(session, records.rate_tables)
+  claim is_due(result, full, tally, minimum)
 
   proof tally_fits(full, session, records, published, day)
-  proof due_is_within_full(full, tally)
+  proof due_is_within_full(full, tally, minimum)
   booked = session.period()
   outages = beamline.outages
   withheld = minutes_of(session, it => {
@@ -49,9 +52,10 @@ pub fn bill_due(
   withheld_left = booked.minutes_in_either(withheld, outages) - booked.minutes_in(outages)
   spare_left = booked.minutes() - booked.minutes_in_either(taken, outages)
   rates = beamline.rates.in_force(session.start) else panic("a session with a full cost has rates")
+  prove (rates.minimum_minutes else 0) == minimum
   part = Part { withheld_minutes, taken_minutes }
   bill = part_of_bill(full, part, withheld_left, spare_left, rates.minimum_minutes else 0)
-  proof part_totals_what_is_due(bill, full, tally)
+  proof part_totals_what_is_due(bill, full, tally, minimum)
   if bill.total > 0 { bill } else { none }
 }
 
@@ -63,12 +67,17 @@ fn part_of_bill(
   spare_left: Size,
   minimum: Minutes,
 ) -> Bill {
-  claim is_part_of(result, full, Tally {
+  proved require full.lines.size > 0,
+    every i, line in full.lines { (line.work == :beam) == (i == 0) }
+
+  spec tally = Tally {
     taken: part.taken_minutes,
     withheld: part.withheld_minutes,
     withheld_left,
     spare_left,
-  })
+  }
+
+  claim is_part_of(result, full, tally, minimum)
 
   beam_minutes = withheld_left + part_of(spare_left, part)
 

@@ -13,21 +13,22 @@ proof fn due_is_sound(
   day: Date,
 ) {
   spec tally = tally_of(session, records.faults, published, day)
+  spec minimum = minimum_of(session, records.rate_tables)
 
-  require is_due(due, cost, tally),
+  require is_due(due, cost, tally, minimum),
     if cost is some(full) { is_bill_for(full, session, records, day) }
 
   claim if due is some(bill) {
     bill.session == session.id and not keeps_promise(session, published, day)
   }
 
-  claim if is_due(before, cost, tally) { before == due }
+  claim if is_due(before, cost, tally, minimum) { before == due }
 
   if cost is some(full) {
     charge_rules.tally_fits(full, session, records, published, day)
-    charge_rules.due_is_within_full(full, tally)
+    charge_rules.due_is_within_full(full, tally, minimum)
     charge_rules.a_kept_promise_withholds_nothing(session, records.faults, published, day)
-    charge_rules.only_one_bill_is_due(before, due, cost, tally)
+    charge_rules.only_one_bill_is_due(before, due, cost, tally, minimum)
   }
 }
 
@@ -50,8 +51,9 @@ proof fn settled_invoice_is_sound(
   day: Date,
 ) {
   spec tally = tally_of(session, records.faults, published, day)
+  spec minimum = minimum_of(session, records.rate_tables)
 
-  require is_due(open?.bill, cost, tally), has_stretches_inside(session)
+  require is_due(open?.bill, cost, tally, minimum), has_stretches_inside(session)
   require if cost is some(full) { is_bill_for(full, session, records, day) }
 
   claim does_no_harm(open, session, cost, records, published, day)
@@ -59,18 +61,18 @@ proof fn settled_invoice_is_sound(
     has_beam(cost)
       and cost is some(full)
       and is_within(invoice.bill, full)
-      and is_part_of(invoice.bill, full, tally)
+      and is_part_of(invoice.bill, full, tally, minimum)
   }
 
   if cost is some(full) {
     charge_rules.tally_fits(full, session, records, published, day)
-    charge_rules.due_is_within_full(full, tally)
+    charge_rules.due_is_within_full(full, tally, minimum)
     charge_rules.a_kept_promise_withholds_nothing(session, records.faults, published, day)
     charge_rules.withholding_everything_is_the_whole(session, records.faults, published, day)
     charge_rules.untimed_data_is_the_whole(session, records, published, day)
     bill_rules.wholly_lost_means_no_minute_is_left(session, records)
     if open is some(invoice) {
-      charge_rules.part_totals_what_is_due(invoice.bill, full, tally)
+      charge_rules.part_totals_what_is_due(invoice.bill, full, tally, minimum)
     }
   }
 }

@@ -1,4 +1,5 @@
-// What follows from the rules for a charge: its bounds, and that publishing never raises it.
+// What follows from the rules for a charge: its bounds, that a minimum never lowers it, and
+// that publishing never raises it.
 part of charge_rules
 
 // The tally could be that of the session with this full cost.
@@ -6,6 +7,7 @@ pub spec fn fits(tally: Tally, full: Bill) -> Bool {
   0 <= tally.withheld_left <= tally.withheld <= tally.taken
     and 0 <= tally.spare_left
     and full.part is none
+    and full.minimum_minutes is none
     and every line in full.lines {
       is_priced(line)
         and if line.work == :beam {
@@ -47,28 +49,39 @@ proof fn tally_adds_up(session: Session, records: Records, published: Set<Name>,
   }
 }
 
-pub proof fn due_is_within_full(full: Bill, tally: Tally) {
+pub proof fn due_is_within_full(full: Bill, tally: Tally, minimum: Int) {
   require fits(tally, full)
 
-  claim every line in full.lines { 0 <= minutes_due(line, tally) <= line.charged_minutes }
-  claim 0 <= cents_due(full, tally) <= full.total.units
-  claim if tally.withheld == 0 { cents_due(full, tally) == 0 }
+  claim every line in full.lines {
+    0 <= minutes_due(line, tally, minimum) <= line.charged_minutes
+  }
+
+  claim 0 <= cents_due(full, tally, minimum) <= full.total.units
+  claim if tally.withheld == 0 { cents_due(full, tally, minimum) == 0 }
   claim if tally.withheld == tally.taken > 0 {
-    is_part_of(full, full, tally) and cents_due(full, tally) == full.total.units
+    is_part_of(full, full, tally, minimum) and cents_due(full, tally, minimum) == full.total.units
   }
 }
 
-pub proof fn part_totals_what_is_due(bill: Bill, full: Bill, tally: Tally) {
-  require is_part_of(bill, full, tally)
+// A minimum of zero is none at all: it raises no line, so no bill shows it.
+pub proof fn a_minimum_never_lowers_a_charge(full: Bill, tally: Tally, minimum: Int) {
+  require fits(tally, full)
 
-  claim bill.total.units == cents_due(full, tally)
+  claim every line in full.lines { not is_raised(line, tally, 0) }
+  claim cents_due(full, tally, minimum) >= cents_due(full, tally, 0)
+}
+
+pub proof fn part_totals_what_is_due(bill: Bill, full: Bill, tally: Tally, minimum: Int) {
+  require is_part_of(bill, full, tally, minimum)
+
+  claim bill.total.units == cents_due(full, tally, minimum)
 }
 
 // Only one bill is right, so an invoice that has it is never replaced.
-pub proof fn only_one_bill_is_due(a: Bill?, b: Bill?, cost: Bill?, tally: Tally) {
+pub proof fn only_one_bill_is_due(a: Bill?, b: Bill?, cost: Bill?, tally: Tally, minimum: Int) {
   require if cost is some(full) { fits(tally, full) }
 
-  claim if is_due(a, cost, tally) and is_due(b, cost, tally) { a == b }
+  claim if is_due(a, cost, tally, minimum) and is_due(b, cost, tally, minimum) { a == b }
 }
 
 pub proof fn a_kept_promise_withholds_nothing(
@@ -123,11 +136,12 @@ pub proof fn untimed_data_is_the_whole(
   }
 }
 
-// Whatever the full cost is, publishing more never raises what's due of it.
+// Whatever the full cost and the minimum are, publishing more never raises what's due of it.
 pub proof fn publishing_never_raises_a_charge(
   full: Bill,
   session: Session,
   faults: [Fault],
+  minimum: Int,
   before: Set<Name>,
   after: Set<Name>,
   day: Date,
@@ -136,7 +150,7 @@ pub proof fn publishing_never_raises_a_charge(
 
   spec was = tally_of(session, faults, before, day)
   spec now = tally_of(session, faults, after, day)
-  claim cents_due(full, now) <= cents_due(full, was)
+  claim cents_due(full, now, minimum) <= cents_due(full, was, minimum)
 
   prove every minute: Int {
     if is_withheld_minute(minute, session, faults, after, day) {
@@ -147,6 +161,7 @@ pub proof fn publishing_never_raises_a_charge(
   prove 0 <= now.withheld <= was.withheld and 0 <= now.withheld_left <= was.withheld_left
   prove now.taken == was.taken and 0 <= now.spare_left == was.spare_left
   prove every line in full.lines {
-    cents_for(minutes_due(line, now), line) <= cents_for(minutes_due(line, was), line)
+    cents_for(minutes_due(line, now, minimum), line)
+      <= cents_for(minutes_due(line, was, minimum), line)
   }
 }
