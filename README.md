@@ -44,6 +44,20 @@ that weren't. The setup line has a quarter of the session's share of 87. Both ar
 JSON, such a bill has `part`, with `withheld_minutes` and `taken_minutes`. The statement gives each
 session's Full cost and its Charge, which is the total of its open invoice.
 
+A rate table may set a minimum. If a session has withheld minutes, and its beam line would charge
+fewer than that, it charges the minimum instead. From sample/minimum.json:
+
+    Invoice 1, 2026-06-01, to Okafor for session under
+    Reason: under-private is kept private
+    Part: 59 of the 240 minutes in which required data was taken
+    Minimum: 60 minutes of beam time
+    Minutes of  Booked  Lost  Charged  Per hour    Amount
+    beam under     240     0       60  4,200.00  4,200.00
+    Total                                        4,200.00
+
+Only a bill that was raised has that line, or `minimum_minutes` in JSON. Charged never passes Booked
+less Lost, so a session that had just 45 minutes of beam pays for 45 at most.
+
 `preview` changes nothing, and may look into the future. `--on` defaults to today, `--within DAYS`
 shortens the list of deadlines, and `--json` prints JSON. The exit code is 1 if the records, the
 ledger or the day are refused, 2 for a wrong option or a file that can't be read or saved, and 3 if
@@ -57,7 +71,7 @@ offset, and dates are YYYY-MM-DD. A field in brackets is optional.
 
 | List | Each entry has |
 |-|-|
-| `rate_tables` | `beamline`, `from` (a time), and the hourly rates `beam`, `setup` and `calibration` |
+| `rate_tables` | `beamline`, `from` (a time), the hourly rates `beam`, `setup` and `calibration`, [`minimum_minutes`, a whole number, 0 or more] |
 | `sessions` | `id`, `team`, `beamline`, `start`, `end`, `datasets` |
 | a session's `datasets` | `id`, `deadline`, [`is_required`, true by default], [`kept_private_on`], [`taken`, or else the whole session] |
 | a dataset's `taken` | `start`, `end`, in whole minutes inside its session. There has to be one, and they may overlap |
@@ -104,10 +118,14 @@ records are.
   calibration that served it and is over, and nothing else. Each line has its booking's minutes,
   those that the facility's faults touched, and the rate for that work when the booking started. Its
   amount is the charged minutes at that rate, rounded down to the cent, and the total is their sum.
-- **The part.** The beam line charges the withheld minutes that weren't lost, plus the session's
-  part of the spare ones that weren't, and each other line that part of its share, rounded down. A
-  dataset that's wholly lost adds no withheld minutes. The bill has its withheld and taken minutes
-  unless they're equal.
+- **The part.** Unless a minimum raises it, the beam line charges the withheld minutes that weren't
+  lost, plus the session's part of the spare ones that weren't. Each other line charges that part of
+  its share. Both are rounded down. A dataset that's wholly lost adds no withheld minutes. The bill
+  has its withheld and taken minutes unless they're equal.
+- **The minimum.** It's that of the table in force when the session starts. The beam line is raised
+  to it, or to all of the minutes that weren't lost if those are fewer, and the bill has the minimum
+  exactly when that adds minutes. For a given full cost, what's due is never less with a minimum
+  than without. A session with no withheld minutes has no open invoice.
 - **Never more than the whole.** No open invoice is for more than its session's full cost. It's for
   exactly that if every required dataset is withheld and none is wholly lost, or if none of the
   session's datasets has `taken`.
@@ -149,8 +167,9 @@ its refunds, is that session's one open invoice or nothing.
 The proofs stop short of these.
 
 - Which sessions get the odd minutes of shared time, and the order of the shares on a bill. So it's
-  only tested that the order of the records never changes a bill, and that neither losing a session
-  nor a change in what it withholds moves even an odd minute onto another's.
+  only tested that the order of the records never changes a bill, that neither losing a session nor
+  a change in what it withholds moves even an odd minute onto another's, and that a minimum moves
+  none.
 - That `settle` doesn't panic, as it would if the ledger's check failed, and that a refusal names
   the right record.
 - Reading and writing JSON, the text of statements and refusals, and the rest of the command,
@@ -158,10 +177,10 @@ The proofs stop short of these.
 - That another project can add the library and run the example above, and how long a run takes.
 
 Generated histories are compared with a minute-by-minute model, on every line of every statement.
-They have ties, bookings at midnight and still to come, changes of rate, faults with seconds,
-overlapping stretches, lost sessions and datasets, publications and corrections, and each step is
-run again with the records shuffled. `issue` is tested against crashes, power cuts, lost output and
-runs at the same time, and on the two ledgers in sample/, which earlier versions wrote.
+They have ties, bookings at midnight and still to come, changes of rate and of minimum, faults with
+seconds, overlapping stretches, lost sessions and datasets, publications and corrections, and each
+step is run again with the records shuffled. `issue` is tested against crashes, power cuts, lost
+output and runs at the same time, and on the two ledgers in sample/, which earlier versions wrote.
 
 Time and memory grow in step with the records, for a given number of beamlines. Invoicing 300,000
 sessions with 100,000 faults takes about four seconds and 1 GB, or 2.5 GB with `--json`. One
