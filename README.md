@@ -107,53 +107,71 @@ fn main() {
 
 ## What's proved
 
-These are about `settle`, for any records, ledger and day. src/bill_rules.stet says what a full
-cost is, src/charge_rules.stet what part of it is due, and src/record_rules.stet what consistent
-records are.
+These are about `settle`, for any records, ledger and day. They use a few terms:
 
-- **Who pays.** Afterward, a session has no open invoice if each of its required datasets is
-  published, or is within its deadline and not declared private. Any other session that's over has
-  one, to its own team, unless what's due comes to zero. There are no other open invoices.
+- An invoice is *open* until it's refunded.
+- A minute is *lost* if a fault of the facility's touched it. A session or a dataset is *wholly
+  lost* if all of its minutes are.
+- A required dataset is *withheld* if it's unpublished, and is overdue or declared private.
+- A session's minute is *taken* if a required dataset was taken in it, and otherwise *spare*. It's
+  *withheld* if a withheld dataset was taken in it, unless that dataset is wholly lost.
+- A session's *part* is its withheld minutes over its taken minutes.
+
+After a run:
+
+- **Who pays.** A session that's over and withholds a dataset has one open invoice, to its own team,
+  unless what's due comes to zero. There are no other open invoices.
 - **What's on an open invoice.** It has the session's beam time, one share of each setup and
-  calibration that served it and is over, and nothing else. Each line has its booking's minutes,
-  those that the facility's faults touched, and the rate for that work when the booking started. Its
-  amount is the charged minutes at that rate, rounded down to the cent, and the total is their sum.
+  calibration that served it and is over, and nothing else. Each line has its booking's booked and
+  lost minutes, and the rate for that work when the booking started. Its amount is the charged
+  minutes at that rate, rounded down to the cent, and the total is the sum of the lines.
 - **The part.** Unless a minimum raises it, the beam line charges the withheld minutes that weren't
   lost, plus the session's part of the spare ones that weren't. Each other line charges that part of
-  its share. Both are rounded down. A dataset that's wholly lost adds no withheld minutes. The bill
-  has its withheld and taken minutes unless they're equal.
-- **The minimum.** It's that of the table in force when the session starts. The beam line is raised
-  to it, or to all of the minutes that weren't lost if those are fewer, and the bill has the minimum
-  exactly when that adds minutes. For a given full cost, what's due is never less with a minimum
-  than without. A session with no withheld minutes has no open invoice.
+  its share. Both are rounded down. The bill has its withheld and taken minutes unless they're
+  equal.
+- **The minimum.** A session with no withheld minutes has no open invoice. Any other is charged for
+  at least the minimum in force when it starts, or for all of its beam time that wasn't lost if
+  that's less. The bill has the minimum exactly when that adds minutes. Raising the beam line never
+  lowers the total.
 - **Never more than the whole.** No open invoice is for more than its session's full cost. It's for
   exactly that if every required dataset is withheld and none is wholly lost, or if none of the
   session's datasets has `taken`.
-- **Publishing.** More publications never raise what's due for a session, and change no full cost.
-- **Faults.** A full cost's beam line has exactly the minutes that no fault of the facility's
-  touched, however the faults overlap. Shared time has its faults taken off before it's divided.
-- **Lost sessions.** If the facility's faults touched every minute of a session, it has no open
-  invoice afterward, and its full cost is zero once it's over.
-- **Shares.** Before its part is taken, each is less than a minute from its exact proportion of the
-  booked time of all the sessions served, free and lost ones included. Once the shared time is over
-  and all of those are invoiced for the whole, the shares add up to exactly its minutes less its
-  faults.
+- **Publishing.** On a given day, more publications never raise what's due for a session, and change
+  no full cost.
+- **Faults.** A full cost has exactly the minutes of beam time that weren't lost, however the faults
+  overlap. Shared time has its lost minutes taken off before it's divided.
+- **Lost sessions.** A session that's wholly lost has no open invoice, and its full cost is zero
+  once it's over.
+- **Shares.** Shared time is divided by the booked minutes of all the sessions that it served, free
+  and lost ones included. Each share is less than a minute from its exact proportion. Once the
+  shared time is over and all of those sessions are invoiced for the whole, their invoices add up to
+  exactly its minutes that weren't lost.
 - **Nothing twice.** Between them, the open invoices never charge a booking for more than its
-  minutes less its faults. A second run with the same records and day issues nothing.
-- **Reasons.** Each new document has the day's date. An invoice names just the datasets that are
-  withheld, and how. A refund's reason is the one that NOTES.md gives.
+  minutes that weren't lost. A second run with the same records and day issues nothing.
+- **Reasons.** Each new document has the day's date. A new invoice names just the datasets that are
+  withheld that day, and why. An older one that's still open may name others. A refund's reason is
+  the one that NOTES.md gives.
 - **The statement.** It has each session's verdict, full cost and charge, and exactly the new
-  documents. Its deadlines are each awaited dataset once and nothing else, soonest first.
-- **Refusals.** Records are refused as contradictory exactly when they break a rule in
-  src/record_rules.stet, such as by a repeated id, a minute of a beamline that's booked twice, a
-  stretch outside its session or rates for a beamline with no bookings. Others are refused for the
-  ledger's sake exactly when it has a later document, or an open invoice for a session that they
-  lack. The rest are refused only if a booking that's over has no rate, or could cost too much to
-  count. A refusal leaves the ledger as it was, and any other run only adds documents to it.
+  documents. It lists the deadline of each required dataset that's neither published nor withheld,
+  once and soonest first, and no others.
+- **Refusals.** A refusal leaves the ledger as it was, and any other run only adds documents to it.
+  - Records are always refused if they break a rule in src/record_rules.stet, such as by a repeated
+    id, a minute of a beamline that's booked twice, a stretch outside its session or rates for a
+    beamline with no bookings.
+  - They're always refused if the ledger has a document from a later day, or an open invoice for a
+    session that they lack.
+  - Otherwise they're refused only if a booking that's over has no rate, or could cost too much to
+    count.
 
-Of the command, it's proved that `preview` and `history` write no file, and that `issue` returns its
-statement to be printed only once its update of the ledger file has succeeded. `issue` settles only
-records that it read during that update, and never a day later than the date that it read then.
+src/bill_rules.stet says exactly what a full cost is, and src/charge_rules.stet what's due of it.
+
+Three things are proved of the command:
+
+- `preview` and `history` write no file.
+- `issue` has a statement to print only once its update of the ledger file has succeeded. That the
+  saved file has the new invoices and refunds is only tested.
+- `issue` reads the records and today's date during its own turn at the ledger, and never settles a
+  later day than that.
 
 ## What's checked as it runs
 
@@ -162,14 +180,16 @@ enough for the following. Numbers have no gaps, and dates don't go back. A refun
 of an earlier invoice, which nothing else refunds. What a team has been invoiced for a session, less
 its refunds, is that session's one open invoice or nothing.
 
+The checks can't tell an older copy of the ledger from the latest. A run on one doesn't know what
+has been issued since, and can bill for it again.
+
 ## What's only tested
 
 The proofs stop short of these.
 
 - Which sessions get the odd minutes of shared time, and the order of the shares on a bill. So it's
-  only tested that the order of the records never changes a bill, that neither losing a session nor
-  a change in what it withholds moves even an odd minute onto another's, and that a minimum moves
-  none.
+  only tested that the order of the records never changes a bill, and that no odd minute moves
+  because a session is lost, withholds other data or has a minimum.
 - That `settle` doesn't panic, as it would if the ledger's check failed, and that a refusal names
   the right record.
 - Reading and writing JSON, the text of statements and refusals, and the rest of the command,
