@@ -49,3 +49,45 @@ written rule or an owner could fairly want it. Beam is 4,200.00 an hour througho
    the sample, and shock-2's 7,765.00 is never invoiced.
 8. **A fault in a setup can raise a bill.** With NOTES.md's sessions of 6, 6 and 2 hours, logging a
    one-minute fault replaces the last one's invoice of 8,415.00 with one of 8,430.00.
+
+## 2027-01-09, second review, at 1734da7
+
+No bug was found. This one looked where the review above didn't.
+
+### What was tried
+- 900 random histories of 8 days each, over a leap day. Verdicts, withheld datasets, deadlines with
+  `--within`, and all four reasons for a refund matched a model written for this review. The text
+  of `issue` and `history` matched the JSON of `preview`, word for word.
+- Upgrades. In 600 of those histories, a build from before minimums (97508d1) or from before parts
+  (f41e6ec) issued the same documents as this one, which then reissued nothing from its ledger.
+- Records with a byte-order mark, in UTF-16 or Latin-1, doubled, wrapped in another object, or with
+  a list given twice. Nulls, leap seconds, odd offsets, and rates in quotes or with three decimals.
+  Names with quotes, backslashes and line separators, on invoices and in refusals. Odd options.
+- A ledger that's replaced during a run, or reached by four different paths at once (30 times). A
+  save that hits a file size limit, closed output, records from a pipe, a ledger that's a pipe, a
+  folder or a broken link, and a private ledger, which stays private.
+- The library from another project, with records built in code or written to JSON and read back,
+  a copy of the ledger, refusals, and times near the ends of their range.
+- Issuing, correcting and listing about 100,000 invoices: with uneven shares of one setup, with a
+  rate table for each, and on 10,000 beamlines (6 s, and the others 2 s or so). A ledger grown by
+  corrections to 1.8 GB was saved in 12 s, and read back.
+
+### For the owner to decide
+These were seen too, and aren't counted as bugs, for the same reasons as above.
+
+9. **Published data is charged for if it isn't required.** An eight-hour session has a private
+   dataset of 5 minutes, and a published one of the other 475. It costs 350.00. Mark the published
+   one as not required, and its minutes become spare, so the bill is 33,600.00.
+10. **Leaving `taken` off a published dataset can take away most of a bill.** An eight-hour session
+    with a private dataset of 5 minutes and a published one of another 5 costs 16,800.00. If the
+    published one doesn't say when it was taken, the bill is 350.00, unless there's a minimum.
+11. **A mistyped year often isn't caught.** Each of these changes the sample, with no warning.
+    - With the fault ending in 2062, `issue` on 2026-09-02 counts the years to come as lost, and
+      refunds Lindqvist's 12,690.00.
+    - With iron-paper dated 2062, Okafor is invoiced 17,595.00 for a missed deadline.
+    - With wakefield declared private on 2025-08-01, seven months before it was taken, Lindqvist
+      is invoiced 12,690.00 on 2026-03-03. A deadline or a publication that early is refused.
+12. **An edited invoice is refunded as it now reads, if its lines still add up to its total.** Issue
+    the sample on 2026-09-02. In the ledger, add 10,000.00 to invoice 2's beam line and total. The
+    run on 2026-11-16 refunds 22,690.00, with 165 minutes at 4,200.00 an hour shown as 21,550.00.
+    Change its team instead, and Lindqvist's 12,690.00 is refunded to Okafor.
