@@ -11,6 +11,8 @@ const lost_datasets: [u8] = embed "../sample/lost-datasets.json"
 const minimum: [u8] = embed "../sample/minimum.json"
 const minimum_tables: [u8] = embed "../sample/minimum-tables.json"
 const minimum_not_due: [u8] = embed "../sample/minimum-not-due.json"
+const survey: [u8] = embed "../sample/survey.json"
+const not_required: [u8] = embed "../sample/not-required.json"
 
 // The first version of the program wrote this. Don't write it afresh to get a test to pass.
 const saved_ledger: [u8] = embed "../sample/ledger.json"
@@ -792,6 +794,103 @@ test "in JSON, only a bill that was raised has a minimum" with scenarios {
     bills = saved.at("documents").items().map(it => it.at("bill").tree())
     expect bills.map(bill => bill.get("minimum_minutes").map(it => json.encode(it)))
       == [none, none, "60", "60"]
+  })
+}
+
+test "published data isn't charged for, even if it isn't required" with scenarios {
+  with_ledger(() => {
+    // An earlier version saved this invoice for the whole session.
+    write_file(
+      "ledger",
+      """
+        \{"documents": [\{"type": "invoice", "number": 1, "date": "2026-06-01",
+        "withheld": [\{"dataset": "shot", "breach": "kept_private"}],
+        "bill": \{"session": "open", "team": "Okafor", "lines": [\{"booking": "open", "work": "beam",
+        "booked_minutes": 480, "lost_minutes": 0, "charged_minutes": 480,
+        "hourly_rate": 4200.00, "amount": 33600.00}], "total": 33600.00}}]}
+        """,
+    )
+    write_file("records", survey)
+    expect run_command("issue records --ledger ledger --on 2026-06-02").stdout == """
+      == Sessions on 2026-06-02 ==
+      Session  Team    Full cost  Charge  Verdict     Withheld
+      open     Okafor  33,600.00  350.00  chargeable  shot is kept private
+
+      == Invoices and refunds ==
+      Refund 2 of invoice 1, 2026-06-02, to Okafor for session open
+      Reason: the invoice has been corrected
+      Minutes of  Booked  Lost  Charged  Per hour     Amount
+      beam open      480     0      480  4,200.00  33,600.00
+      Total                                        33,600.00
+
+      Invoice 3, 2026-06-02, to Okafor for session open
+      Reason: shot is kept private
+      Part: 5 of the 480 minutes in which required data was taken
+      Minutes of  Booked  Lost  Charged  Per hour  Amount
+      beam open      480     0        5  4,200.00  350.00
+      Total                                        350.00
+
+      == Approaching deadlines ==
+      None.
+
+      """
+  })
+}
+
+test "data that isn't required counts only once it's published, and if it has times"
+    with scenarios {
+  with_tool(() => {
+    write_file("records", not_required)
+    expect run_command("preview records --on 2026-06-01").stdout == """
+      This is a preview. Nothing has been issued.
+
+      == Sessions on 2026-06-01 ==
+      Session  Team    Full cost     Charge  Verdict     Withheld
+      later    Okafor  33,600.00  33,600.00  chargeable  a is kept private
+      untimed  Okafor  33,600.00  33,600.00  chargeable  b is kept private
+      mixed    Okafor  34,000.00   8,500.00  chargeable  c is kept private
+      inside   Okafor  33,600.00  33,600.00  chargeable  d is kept private
+      raised   Okafor  33,600.00   4,200.00  chargeable  e is kept private
+
+      == Invoices and refunds ==
+      Invoice 1, 2026-06-01, to Okafor for session later
+      Reason: a is kept private
+      Minutes of  Booked  Lost  Charged  Per hour     Amount
+      beam later     480     0      480  4,200.00  33,600.00
+      Total                                        33,600.00
+
+      Invoice 2, 2026-06-01, to Okafor for session untimed
+      Reason: b is kept private
+      Minutes of    Booked  Lost  Charged  Per hour     Amount
+      beam untimed     480     0      480  4,200.00  33,600.00
+      Total                                          33,600.00
+
+      Invoice 3, 2026-06-01, to Okafor for session mixed
+      Reason: c is kept private
+      Part: 60 of the 240 minutes in which required data was taken
+      Minutes of       Booked  Lost  Charged  Per hour    Amount
+      beam mixed          480    20      115  4,200.00  8,050.00
+      setup alignment     120     0       30    900.00    450.00
+      Total                                             8,500.00
+
+      Invoice 4, 2026-06-01, to Okafor for session inside
+      Reason: d is kept private
+      Minutes of   Booked  Lost  Charged  Per hour     Amount
+      beam inside     480     0      480  4,200.00  33,600.00
+      Total                                         33,600.00
+
+      Invoice 5, 2026-06-01, to Okafor for session raised
+      Reason: e is kept private
+      Part: 5 of the 480 minutes in which required data was taken
+      Minimum: 60 minutes of beam time
+      Minutes of   Booked  Lost  Charged  Per hour    Amount
+      beam raised     480     0       60  4,200.00  4,200.00
+      Total                                         4,200.00
+
+      == Approaching deadlines ==
+      None.
+
+      """
   })
 }
 
