@@ -11,7 +11,8 @@ import ./bill_rules {
 }
 import ./bills { Bill }
 import ./charge_rules {
-  has_freed_minute, is_due, is_part_of, minimum_of, tally_of, withholds_everything,
+  has_freed_minute, is_due, is_part_of, minimum_of, minutes_unpublished, tally_of,
+  withholds_everything,
 }
 import ./charges { bill_due, is_partly_published }
 import ./costs { full_costs }
@@ -89,7 +90,8 @@ pub spec fn is_settled_whole(
 
 // Whatever the part and the minimum are, an invoice is never for a promise that was kept, for a
 // session that got no beam, or for more than the full cost. It's for just that if everything is
-// withheld, or if no dataset says when it was taken.
+// withheld, or if no dataset says when it was taken. Only a minimum can make it charge for the beam
+// time of published data.
 pub spec fn does_no_harm(
   open: Invoice?,
   session: Session,
@@ -101,8 +103,14 @@ pub spec fn does_no_harm(
   is_deserved = not keeps_promise(session, published, day) and not is_wholly_lost(session, records)
   is_untimed = session.datasets.all(it => it.taken is none)
   is_whole = is_untimed or withholds_everything(session, records.faults, published, day)
+  unpublished = minutes_unpublished(session, records.faults, published, day)
   (if open is some(it) {
-    is_deserved and cost is some(full) and 0 < it.bill.total <= full.total
+    is_deserved
+      and cost is some(full)
+      and 0 < it.bill.total <= full.total
+      and if it.bill.minimum_minutes is none {
+        it.bill.lines.all(line => line.work != :beam or line.charged_minutes <= unpublished)
+      }
   }) and if is_whole { is_settled_whole(open, session, cost, published, day) }
 }
 

@@ -64,6 +64,27 @@ pub spec fn is_withheld_minute(
   }
 }
 
+// The session's minutes that weren't lost, less those in which published data says that it was
+// taken and no withheld data was. It doesn't ask whether the published data was required.
+pub spec fn minutes_unpublished(
+  session: Session,
+  faults: [Fault],
+  published: Set<Name>,
+  day: Date,
+) -> Int {
+  range_list(minute_of(session.start), minute_of(session.end)).count(minute => {
+    not is_down(faults, session.beamline, minute)
+      and (not is_published_minute(minute, session, published)
+        or is_withheld_minute(minute, session, faults, published, day))
+  })
+}
+
+spec fn is_published_minute(minute: Int, session: Session, published: Set<Name>) -> Bool {
+  any it in session.datasets {
+    published.has(it.id) and it.taken is not none and was_taken_in(minute, it, session)
+  }
+}
+
 // A session's minutes of each kind. Those that are left are the ones that weren't lost.
 pub spec data Tally { taken: Int, withheld: Int, withheld_left: Int, spare_left: Int }
 

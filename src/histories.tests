@@ -386,6 +386,22 @@ test "withholding less never raises a session's charge, and changes no other bil
   expect first_statement(world).sessions[at].charge == 0
 }
 
+test "once data with times is published, no bill depends on whether it's required" (seed: u64) {
+  var rng = random.new(seed)
+  var world = draw_past(edit rng)
+  var toggled = copy world
+  for edit session in toggled.sessions {
+    for edit it in session.datasets {
+      if it.taken is none or rng.chance(0.5) { continue }
+      world.publications.push(paper(it.id, "2026-04-01"))
+      it.is_required = not it.is_required
+    }
+  }
+
+  toggled.publications = world.publications
+  expect first_statement(toggled) == first_statement(world)
+}
+
 test "withholding everything costs the full cost, or no more if some was lost" (seed: u64) {
   var rng = random.new(seed)
   world = draw_past(edit rng)

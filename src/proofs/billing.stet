@@ -68,6 +68,7 @@ proof fn settled_invoice_is_sound(
     charge_rules.tally_fits(full, session, records, published, day)
     charge_rules.due_is_within_full(full, tally, minimum)
     charge_rules.a_kept_promise_withholds_nothing(session, records.faults, published, day)
+    charge_rules.published_minutes_are_free(session, records.faults, published, day)
     charge_rules.withholding_everything_is_the_whole(session, records.faults, published, day)
     charge_rules.untimed_data_is_the_whole(session, records, published, day)
     bill_rules.wholly_lost_means_no_minute_is_left(session, records)

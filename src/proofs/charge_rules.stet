@@ -95,6 +95,24 @@ pub proof fn a_kept_promise_withholds_nothing(
   }
 }
 
+pub proof fn published_minutes_are_free(
+  session: Session,
+  faults: [Fault],
+  published: Set<Name>,
+  day: Date,
+) {
+  spec tally = tally_of(session, faults, published, day)
+  claim tally.withheld_left + tally.spare_left
+    <= minutes_unpublished(session, faults, published, day)
+
+  prove every minute: Int {
+    if is_published_minute(minute, session, published)
+        or is_withheld_minute(minute, session, faults, published, day) {
+      is_taken_minute(minute, session)
+    }
+  }
+}
+
 pub proof fn withholding_everything_is_the_whole(
   session: Session,
   faults: [Fault],
