@@ -17,10 +17,10 @@
 6. A session that got no beam because of the facility's faults is never left with an open invoice,
    and no other session pays more for that.
 7. No invoice is issued from records that have rates for a beamline with no bookings.
-8. Publishing a dataset never raises what a team pays, and what one session withholds never changes
-   another's bill.
+8. Publishing a dataset, required or not, never raises what a team pays, and what one session
+   withholds never changes another's bill.
 9. No session is charged more than its full cost. Withholding every required dataset costs exactly
-   that, unless one of them is wholly lost.
+   that, unless one of them is wholly lost, or another that has `taken` has been published.
 10. Records without `taken` are billed by the whole session, with no part and no `partly_published`
     refund. Ledgers from earlier versions open, and nothing in them is reissued for lack of a part.
 11. A minimum never lowers a bill, and a session with no withheld minutes pays nothing.
@@ -30,6 +30,8 @@
 ## Other rules
 - A dataset was taken in the stretches of its `taken`, or else in its whole session. Stretches are
   in whole minutes, may overlap and come in any order.
+- Once it's published, a dataset that has `taken` counts as required in its session's part, and on
+  the Part line. Otherwise one that isn't required counts for nothing.
 - Each minute of a session counts once, lost or not. It's taken if a required dataset was taken in
   it, and otherwise spare. It's withheld if a withheld dataset was, even alongside a published one.
 - A dataset is wholly lost if the facility's faults took its every minute. It then adds no withheld

@@ -44,6 +44,9 @@ that weren't. The setup line has a quarter of the session's share of 87. Both ar
 JSON, such a bill has `part`, with `withheld_minutes` and `taken_minutes`. The statement gives each
 session's Full cost and its Charge, which is the total of its open invoice.
 
+Once it's published, a dataset that has `taken` counts as required in working out the part, even if
+it isn't. Its minutes are then taken, and no longer spare.
+
 A rate table may set a minimum. If a session has withheld minutes, and its beam line would charge
 fewer than that, it charges the minimum instead. From sample/minimum.json:
 
@@ -113,8 +116,9 @@ These are about `settle`, for any records, ledger and day. They use a few terms:
 - A minute is *lost* if a fault of the facility's touched it. A session or a dataset is *wholly
   lost* if all of its minutes are.
 - A required dataset is *withheld* if it's unpublished, and is overdue or declared private.
-- A session's minute is *taken* if a required dataset was taken in it, and otherwise *spare*. It's
-  *withheld* if a withheld dataset was taken in it, unless that dataset is wholly lost.
+- A session's minute is *taken* if a required dataset was taken in it, or a published one that has
+  `taken`, and otherwise *spare*. It's *withheld* if a withheld dataset was taken in it, unless that
+  dataset is wholly lost.
 - A session's *part* is its withheld minutes over its taken minutes.
 
 After a run:
@@ -134,10 +138,11 @@ After a run:
   that's less. The bill has the minimum exactly when that adds minutes. Raising the beam line never
   lowers the total.
 - **Never more than the whole.** No open invoice is for more than its session's full cost. It's for
-  exactly that if every required dataset is withheld and none is wholly lost, or if none of the
-  session's datasets has `taken`.
+  exactly that if none of the session's datasets has `taken`. It is too if every required dataset is
+  withheld, none is wholly lost, and no other that has `taken` has been published.
 - **Publishing.** On a given day, more publications never raise what's due for a session, and change
-  no full cost.
+  no full cost. Unless a minimum raises it, the beam line leaves out the minutes of every published
+  dataset that has `taken`, required or not, apart from those that are withheld.
 - **Faults.** A full cost has exactly the minutes of beam time that weren't lost, however the faults
   overlap. Shared time has its lost minutes taken off before it's divided.
 - **Lost sessions.** A session that's wholly lost has no open invoice, and its full cost is zero

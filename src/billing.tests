@@ -132,6 +132,15 @@ fn after_keeping_a_third() -> (Ledger, Records) {
   (ledger, records)
 }
 
+test "publishing data that isn't required corrects an invoice, from the day that it comes out" {
+  var (ledger, records) = after_keeping_a_third()
+  records.sessions[0].datasets.push(Dataset { ..shot("w", "10:30", "11:00"), is_required: false })
+  records.publications.push(paper("w", "2026-05-01"))
+  expect issue(edit ledger, records, "2026-04-30") == []
+  expect issue(edit ledger, records, "2026-05-01")
+    == ["2: refund ada 440.00 of 1, corrected", "3: invoice ada 330.00"]
+}
+
 test "an invoice stands if other data with as many minutes is now withheld" {
   var (ledger, records) = after_keeping_a_third()
   records.publications.push(paper("x", "2026-05-01"))

@@ -32,7 +32,13 @@ pub spec fn is_held_back(dataset: Dataset, published: Set<Name>, day: Date) -> B
     or is_breach(:deadline_missed, dataset, published, day)
 }
 
-// The session has required data, all of which is withheld and none of which is wholly lost.
+// The dataset says when it was taken, and has been published.
+spec fn is_timed_and_out(dataset: Dataset, published: Set<Name>) -> Bool {
+  dataset.taken is not none and published.has(dataset.id)
+}
+
+// The session has required data, all of which is withheld and none of which is wholly lost. It has
+// published no other data that says when it was taken.
 pub spec fn withholds_everything(
   session: Session,
   faults: [Fault],
@@ -42,12 +48,16 @@ pub spec fn withholds_everything(
   session.datasets.any(it => it.is_required) and every it in session.datasets {
     if it.is_required {
       is_held_back(it, published, day) and not is_dataset_lost(it, session, faults)
+    } else {
+      not is_timed_and_out(it, published)
     }
   }
 }
 
-pub spec fn is_taken_minute(minute: Int, session: Session) -> Bool {
-  any it in session.datasets { it.is_required and was_taken_in(minute, it, session) }
+pub spec fn is_taken_minute(minute: Int, session: Session, published: Set<Name>) -> Bool {
+  any it in session.datasets {
+    (it.is_required or is_timed_and_out(it, published)) and was_taken_in(minute, it, session)
+  }
 }
 
 pub spec fn is_withheld_minute(
@@ -91,14 +101,14 @@ pub spec data Tally { taken: Int, withheld: Int, withheld_left: Int, spare_left:
 pub spec fn tally_of(session: Session, faults: [Fault], published: Set<Name>, day: Date) -> Tally {
   minutes = range_list(minute_of(session.start), minute_of(session.end))
   Tally {
-    taken: minutes.count(it => is_taken_minute(it, session)),
+    taken: minutes.count(it => is_taken_minute(it, session, published)),
     withheld: minutes.count(it => is_withheld_minute(it, session, faults, published, day)),
     withheld_left: minutes.count(it => {
       is_withheld_minute(it, session, faults, published, day)
         and not is_down(faults, session.beamline, it)
     }),
     spare_left: minutes.count(it => {
-      not is_taken_minute(it, session) and not is_down(faults, session.beamline, it)
+      not is_taken_minute(it, session, published) and not is_down(faults, session.beamline, it)
     }),
   }
 }

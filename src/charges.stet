@@ -41,7 +41,9 @@ pub fn bill_due(
     is_withheld(it, published, day) and not is_covered(it, session, outages)
   })
 
-  taken = minutes_of(session, it => it.is_required)
+  // Other data counts once it's published, or its minutes would be spare and be charged in part.
+  taken =
+    minutes_of(session, it => it.is_required or (it.taken is not none and published.has(it.id)))
   proof counts_give_the_tally(session, records.faults, published, day, withheld, taken, outages)
 
   withheld_minutes = booked.minutes_in(withheld)

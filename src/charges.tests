@@ -45,7 +45,7 @@ test "a minute counts once, and is withheld even alongside other data" {
     == "60/120: a 60 600.00, align 30 60.00"
 }
 
-test "data that isn't required is neither taken nor withheld" {
+test "unpublished data that isn't required is neither taken nor withheld" {
   test_shots = Dataset { ..private(shot("z", "10:00", "11:00")), is_required: false }
   expect due([test_shots]) == "nothing"
   expect due([private(shot("x", "09:00", "09:10")), shot("y", "09:10", "09:20"), test_shots])

@@ -108,7 +108,7 @@ fn book_session(edit rng: Rng, edit world: Records, today: Date) {
   datasets = List.filled_by(pick(edit rng, [0, 1, 1, 2, 2, 3]), i => Dataset {
     id: "{id}/{i}",
     deadline: draw_day(edit rng, today),
-    is_required: rng.chance(0.9),
+    is_required: rng.chance(0.75),
     kept_private_on: if rng.chance(0.4) { after(today, rng.between(-1, 3)) } else { none },
     taken: if has_times { draw_taken(edit rng, start, end) } else { none },
   })

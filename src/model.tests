@@ -161,14 +161,14 @@ fn bill_due(world: Records, session: Session, today: Date) -> Bill? {
   named = withheld(world, session, today).map(it => it.dataset)
   counted =
     session.datasets.filter(it => named.has(it.id) and not is_dataset_lost(world, session, it))
+  as_required = session.datasets.filter(it => {
+    it.is_required or (is_out(world, it.id, today) and it.taken is not none)
+  })
+
   var taken = 0, kept = 0, kept_left = 0, spare_left = 0
   for now in minutes_of(session) {
     is_left = not is_down(world, session.beamline, now)
-    if session.datasets.any(it => it.is_required and is_shot(it, now)) {
-      taken += 1
-    } else if is_left {
-      spare_left += 1
-    }
+    if as_required.any(it => is_shot(it, now)) { taken += 1 } else if is_left { spare_left += 1 }
 
     if counted.any(it => is_shot(it, now)) {
       kept += 1

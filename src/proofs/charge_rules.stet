@@ -44,7 +44,7 @@ proof fn tally_adds_up(session: Session, records: Records, published: Set<Name>,
 
   prove every minute: Int {
     if is_withheld_minute(minute, session, records.faults, published, day) {
-      is_taken_minute(minute, session)
+      is_taken_minute(minute, session, published)
     }
   }
 }
@@ -108,7 +108,7 @@ pub proof fn published_minutes_are_free(
   prove every minute: Int {
     if is_published_minute(minute, session, published)
         or is_withheld_minute(minute, session, faults, published, day) {
-      is_taken_minute(minute, session)
+      is_taken_minute(minute, session, published)
     }
   }
 }
@@ -135,7 +135,7 @@ pub proof fn withholding_everything_is_the_whole(
     prove minutes[first - minute_of(session.start)] == first
     prove every minute: Int {
       is_withheld_minute(minute, session, faults, published, day)
-        == is_taken_minute(minute, session)
+        == is_taken_minute(minute, session, published)
     }
   }
 }
@@ -176,10 +176,30 @@ pub proof fn publishing_never_raises_a_charge(
     }
   }
 
+  prove every minute: Int {
+    if is_taken_minute(minute, session, before) { is_taken_minute(minute, session, after) }
+  }
+
+  prove every minute: Int {
+    if is_withheld_minute(minute, session, faults, before, day) {
+      is_taken_minute(minute, session, before)
+    }
+  }
+
   prove 0 <= now.withheld <= was.withheld and 0 <= now.withheld_left <= was.withheld_left
-  prove now.taken == was.taken and 0 <= now.spare_left == was.spare_left
+  prove was.withheld <= was.taken <= now.taken and 0 <= now.spare_left <= was.spare_left
   prove every line in full.lines {
     cents_for(minutes_due(line, now, minimum), line)
       <= cents_for(minutes_due(line, was, minimum), line)
+  } by {
+    a_smaller_part_is_no_more(now.spare_left, was.spare_left, now, was)
+    a_smaller_part_is_no_more(line.charged_minutes, line.charged_minutes, now, was)
+    prove 0 <= minutes_due(line, now, minimum) <= minutes_due(line, was, minimum)
   }
+}
+
+proof fn a_smaller_part_is_no_more(fewer: Int, more: Int, now: Tally, was: Tally) {
+  require 0 <= fewer <= more, 0 <= now.withheld <= was.withheld <= was.taken <= now.taken
+
+  claim 0 <= part_due(fewer, now) <= part_due(more, was)
 }

@@ -12,7 +12,7 @@ proof fn counts_give_the_tally(
 ) {
   require are_outages_on(outages, faults, session.beamline)
   require every minute: Int {
-    is_in(minute, taken.periods) == is_taken_minute(minute, session)
+    is_in(minute, taken.periods) == is_taken_minute(minute, session, published)
   }
 
   require every minute: Int {
