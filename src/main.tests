@@ -894,6 +894,28 @@ test "data that isn't required counts only once it's published, and if it has ti
   })
 }
 
+// Runs both commands on changed records, once the sample has been issued on the same day.
+fn expect_records_refused(changed: [u8], day: Str, message: Str) {
+  expect run_command("issue records --ledger ledger --on {day}").exit_code == 0
+  before = read_file_bytes("ledger")
+  write_file("changed", changed)
+  for command in ["preview changed", "issue changed --ledger ledger"] {
+    expect run_command("{command} --on {day}") == refusal(message)
+  }
+
+  expect read_file_bytes("ledger") == before
+}
+
+test "records that lack a list are refused, and nothing is issued" with scenarios {
+  with_ledger(() => {
+    list = each("publications", "faults")
+    var changed = json.parse(sample).root().tree()
+    _ = changed.remove(list)
+    message = "the records can't be read: \"{list}\": is needed"
+    expect_records_refused(json.encode(changed), "2026-12-01", message)
+  })
+}
+
 test "a ledger whose refund is for another invoice is refused" with scenarios {
   with_ledger(() => {
     write_file("ledger", saved_ledger.replace(`"invoice": 2`, `"invoice": 1`))
