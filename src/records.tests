@@ -46,6 +46,32 @@ test "a misspelled field is refused" {
   expect Records.from_json(`{"fault":[]}`) fails json.Error { .. }
 }
 
+// The lists are taken from what's written, so this covers any that's added to the records later.
+test "however records are read, they need every list, and a refusal names one that they lack" {
+  is_strict = each(true, false)
+  leaves_null = each(false, true)
+  var document = json.parse(json.encode(Records {})).root().tree()
+  lists = document.root().entries().map(it => "{it.name}")
+  expect lists.size >= 5
+
+  lacking = lists.filter(_ => each(false, true))
+  for list in lacking {
+    if leaves_null { _ = document.put(list, :null) } else { _ = document.remove(list) }
+  }
+
+  source = json.encode(document)
+  read = (if is_strict {
+    Records.from_json(source)
+  } else {
+    json.decode<Records>(source)
+  }) catch e {
+    expect lacking.has(e.path)
+    return
+  }
+
+  expect lacking == [] and read == Records {}
+}
+
 test "a rate is a whole number of cents, and isn't negative" {
   rate = each("-1", "0.001")
   rates = `{"beamline":"north","from":"2026-01-01T00:00:00Z","setup":1,"calibration":1,"beam":`
