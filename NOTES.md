@@ -26,6 +26,7 @@
 11. A minimum never lowers a bill, and a session with no withheld minutes pays nothing.
 12. Records with no minimum are billed as they were before there were minimums, and nothing in an
     earlier ledger is reissued for lack of one.
+13. Nothing is issued from JSON records that lack one of the five lists.
 
 ## Other rules
 - A dataset was taken in the stretches of its `taken`, or else in its whole session. Stretches are

@@ -70,7 +70,8 @@ output was lost. After a failed `issue`, `history` shows whatever was issued.
 
 One JSON file holds the facility's whole history, as [sample/records.json](sample/records.json)
 does. Keep it up to date, and each `issue` works out what has changed. Times are RFC 3339, with an
-offset, and dates are YYYY-MM-DD. A field in brackets is optional.
+offset, and dates are YYYY-MM-DD. A field in brackets is optional. The file needs all five lists,
+though any may be empty, and a refusal names one that's missing.
 
 | List | Each entry has |
 |-|-|

@@ -45,7 +45,9 @@
       ]
     }
   ],
+  "shared_time": [],
   "faults": [
     {"cause": "facility", "beamline": "north", "start": "2026-03-03T09:00:00Z", "end": "2026-03-03T09:15:00Z"}
-  ]
+  ],
+  "publications": []
 }

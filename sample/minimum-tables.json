@@ -85,5 +85,7 @@
       "start": "2026-03-02T07:00:00Z", "end": "2026-03-02T09:00:00Z",
       "sessions": ["north-1", "south-1"]
     }
-  ]
+  ],
+  "faults": [],
+  "publications": []
 }

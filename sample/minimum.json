@@ -48,5 +48,8 @@
         }
       ]
     }
-  ]
+  ],
+  "shared_time": [],
+  "faults": [],
+  "publications": []
 }

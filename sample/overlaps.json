@@ -67,5 +67,7 @@
       "start": "2026-03-02T07:00:00Z", "end": "2026-03-02T09:00:00Z",
       "sessions": ["overlap", "untimed-private", "untimed-awaited"]
     }
-  ]
+  ],
+  "faults": [],
+  "publications": []
 }

@@ -23,6 +23,28 @@ pub data Records {
 
 pub Records is Json
 
+// Code may leave a list out, but JSON may not. Taking a missing list for an empty one would bill
+// teams that published, or charge for lost time.
+pub data AllLists {
+  rate_tables: List<RateTable>,
+  sessions: List<Session>,
+  shared_time: List<SharedTime>,
+  faults: List<Fault>,
+  publications: List<Publication>,
+}
+
+pub Records is StandIn {
+  fn stand_in(self) -> AllLists {
+    Records { rate_tables, sessions, shared_time, faults, publications } = self
+    AllLists { rate_tables, sessions, shared_time, faults, publications }
+  }
+
+  fn from_stand_in(take lists: AllLists) -> Records? {
+    AllLists { rate_tables, sessions, shared_time, faults, publications } = take lists
+    Records { rate_tables, sessions, shared_time, faults, publications }
+  }
+}
+
 // The full cost of an hour on a beamline, from a moment until the beamline's next table.
 pub data RateTable {
   beamline: Name,

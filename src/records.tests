@@ -1,7 +1,15 @@
+// Returns records with one entry in this list, and none in the others.
+fn with_entry(list: Str, entry: Str) -> Text {
+  json.encode(Records {}).replace("\"{list}\":[]", "\"{list}\":[{entry}]")
+}
+
 fn with_session(start: Str, end: Str) -> Text {
   times = `"start":"` + start + `","end":"` + end + `"`
   datasets = `"datasets":[{"id":"d1","deadline":"2026-09-01"}]`
-  `{"sessions":[{"id":"s1","team":"ada","beamline":"north",` + times + "," + datasets + "}]}"
+  with_entry(
+    "sessions",
+    `{"id":"s1","team":"ada","beamline":"north",` + times + "," + datasets + "}",
+  )
 }
 
 fn refusal(source: Str) -> Text {
@@ -43,7 +51,8 @@ test "a dataset's stretches are in whole minutes, and neither they nor their lis
 }
 
 test "a misspelled field is refused" {
-  expect Records.from_json(`{"fault":[]}`) fails json.Error { .. }
+  misspelled = json.encode(Records {}).replace(`"faults":[]`, `"faults":[],"fault":[]`)
+  expect Records.from_json(misspelled) fails json.Error { path: "fault", .. }
 }
 
 // The lists are taken from what's written, so this covers any that's added to the records later.
@@ -75,7 +84,7 @@ test "however records are read, they need every list, and a refusal names one th
 test "a rate is a whole number of cents, and isn't negative" {
   rate = each("-1", "0.001")
   rates = `{"beamline":"north","from":"2026-01-01T00:00:00Z","setup":1,"calibration":1,"beam":`
-  expect Records.from_json(`{"rate_tables":[` + rates + rate + "}]}") fails json.Error {
+  expect Records.from_json(with_entry("rate_tables", rates + rate + "}")) fails json.Error {
     path: "rate_tables[0].beam",
     ..,
   }
@@ -83,7 +92,7 @@ test "a rate is a whole number of cents, and isn't negative" {
 
 fn with_minimum(minutes: Str) -> Text {
   rates = `"beamline":"north","from":"2026-01-01T00:00:00Z","beam":1,"setup":1,"calibration":1`
-  `{"rate_tables":[{` + rates + `,"minimum_minutes":` + minutes + "}]}"
+  with_entry("rate_tables", `{` + rates + `,"minimum_minutes":` + minutes + "}")
 }
 
 test "a minimum is any whole number, 0 or more" {

@@ -113,7 +113,8 @@ def run(*arguments):
 
 def seconds_to_bill(n, shape):
     """Processor time, which other scripts that run alongside hardly change."""
-    records = {"rate_tables": [rates(0)], "sessions": [session(i) for i in range(n)], **shape(n)}
+    empty = {"shared_time": [], "faults": [], "publications": []}
+    records = {"rate_tables": [rates(0)], "sessions": [session(i) for i in range(n)], **empty, **shape(n)}
     with open("records.json", "w") as file:
         json.dump(records, file)
     ledger = []

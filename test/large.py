@@ -32,7 +32,7 @@ def issue(records, day):
 
 # Each day, each beamline has an hour of setup for three sessions, and a fault that takes 10 minutes
 # of the setup and 5 of the first session.
-records = {"rate_tables": [], "sessions": [], "shared_time": [], "faults": []}
+records = {"rate_tables": [], "sessions": [], "shared_time": [], "faults": [], "publications": []}
 for beamline in BEAMLINES:
     rates = {"beam": 600, "setup": 120, "calibration": 180}
     records["rate_tables"].append({"beamline": beamline, "from": at(DAYS, "00:00"), **rates})
