@@ -916,6 +916,49 @@ test "records that lack a list are refused, and nothing is issued" with scenario
   })
 }
 
+test "a fault that ends in the wrong year is refused, and nothing is refunded" with scenarios {
+  with_ledger(
+    () => expect_records_refused(
+      sample.replace("2026-03-02T15:15", "2062-03-02T15:15"),
+      "2026-09-02",
+      "a fault from 2026-03-02 to 2062-03-02 lasts more than 365 days",
+    )
+  )
+}
+
+test "a longer outage can be entered as several faults" with scenarios {
+  with_tool(() => {
+    rest = """
+      \{"cause": "facility", "beamline": "north",
+      "start": "2027-03-02T14:40:00Z", "end": "2027-06-01T00:00:00Z"}
+      """
+    first_year = sample.replace("2026-03-02T15:15", "2027-03-02T14:40")
+    write_file("records", adding(first_year, "faults", [rest]))
+    expect run_command("preview records --on 2026-09-02").stdout == """
+      This is a preview. Nothing has been issued.
+
+      == Sessions on 2026-09-02 ==
+      Session   Team       Full cost    Charge  Verdict     Withheld
+      shock-1   Okafor     17,595.00      0.00  free
+      shock-2   Okafor      7,405.00  7,405.00  chargeable  alloy is kept private
+      plasma-1  Lindqvist       0.00      0.00  chargeable  wakefield missed its deadline
+
+      == Invoices and refunds ==
+      Invoice 1, 2026-09-02, to Okafor for session shock-2
+      Reason: alloy is kept private
+      Minutes of                Booked  Lost  Charged  Per hour    Amount
+      beam shock-2                 120    20      100  4,200.00  7,000.00
+      setup alignment              120     0       27    900.00    405.00
+      calibration energy-check      45    45        0  1,200.00      0.00
+      Total                                                      7,405.00
+
+      == Approaching deadlines ==
+      None.
+
+      """
+  })
+}
+
 test "a ledger whose refund is for another invoice is refused" with scenarios {
   with_ledger(() => {
     write_file("ledger", saved_ledger.replace(`"invoice": 2`, `"invoice": 1`))
