@@ -21,7 +21,7 @@ import ./documents { Document, Invoice, Refund, RefundReason }
 import ./ledger { Ledger }
 import ./promises { Withheld, keeps_promise, names_breaches, published_by, withheld_datasets }
 import ./record_rules {
-  can_be_apportioned, has_stretches_inside, is_booked, is_consistent, is_session,
+  are_within_a_year, can_be_apportioned, has_stretches_inside, is_booked, is_consistent, is_session,
 }
 import ./records { Amount, Name, Records, Session, SharedTime }
 import ./validation { Problem, validate }
@@ -195,6 +195,9 @@ pub fn settle(edit ledger: Ledger, records: Records, day: Date) -> Statement {
   claim if records.rate_tables.any(rates => not is_booked(records, rates.beamline)) {
     fails and identical(ledger, old ledger)
   }
+
+  // Nor from records with a fault of more than a year, on any day.
+  claim if not are_within_a_year(records.faults) { fails and identical(ledger, old ledger) }
 
   claim if fails { identical(ledger, old ledger) }
   claim if succeeds { ledger.documents == old ledger.documents + result.issued }

@@ -1,6 +1,6 @@
 // What it takes for records to be consistent, for claims. It calls none of the code that it judges.
 import time { Date }
-import ./records { Dataset, Name, Records, Session, SharedTime }
+import ./records { Dataset, Fault, Name, Records, Session, SharedTime }
 
 pub spec fn is_session(records: Records, id: Name) -> Bool {
   any session in records.sessions { session.id == id }
@@ -74,6 +74,13 @@ pub spec fn has_sound_beamlines(records: Records) -> Bool {
     }
 }
 
+// No one fault lasts more than 365 times 24 hours, whatever its cause.
+pub spec fn are_within_a_year(faults: [Fault]) -> Bool {
+  every it in faults {
+    it.end.micros() - it.start.micros() <= 365 * 24 * 3_600_000_000
+  }
+}
+
 pub spec data Slot { beamline: Name, start: Moment, end: Moment }
 
 pub spec fn slots_in(records: Records) -> List<Slot> {
@@ -97,4 +104,5 @@ pub spec fn is_consistent(records: Records) -> Bool {
     and records.sessions.all(session => has_stretches_inside(session))
     and has_sound_publications(records)
     and has_sound_beamlines(records)
+    and are_within_a_year(records.faults)
 }
