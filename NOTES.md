@@ -27,6 +27,8 @@
 12. Records with no minimum are billed as they were before there were minimums, and nothing in an
     earlier ledger is reissued for lack of one.
 13. Nothing is issued from JSON records that lack one of the five lists.
+14. Nothing is issued from records with a fault of more than 365 times 24 hours, whatever its cause
+    and the day being settled.
 
 ## Other rules
 - A dataset was taken in the stretches of its `taken`, or else in its whole session. Stretches are
@@ -111,3 +113,5 @@
   beamline as the table spells it.
 - They're refused for an empty `taken`, a stretch that doesn't end after it starts, or one that
   reaches outside its session, even if the dataset isn't required. The last names the dataset.
+- A fault's length is measured exactly, and not in the minutes that it touches. The refusal gives
+  the dates in UTC of the first one in the list that's too long.

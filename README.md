@@ -87,6 +87,11 @@ Records are refused if a rate table is for a beamline with no session and no sha
 new beamline's rates with its first booking, even one that's still to come. Names are compared
 exactly, and a wrong name that also has a booking isn't caught.
 
+They're also refused if a fault lasts more than 365 times 24 hours, whatever its cause. The refusal
+gives the dates of its start and its end, in UTC. Enter a longer outage as several faults, which may
+touch or overlap. Other mistyped dates often aren't caught, such as a publication that's too late or
+a declaration that's too early.
+
 ## The library
 
 In your own project, run `stet add DIR facility/beamtime`, where DIR is this folder. beamtime.stet
@@ -162,8 +167,8 @@ After a run:
   once and soonest first, and no others.
 - **Refusals.** A refusal leaves the ledger as it was, and any other run only adds documents to it.
   - Records are always refused if they break a rule in src/record_rules.stet, such as by a repeated
-    id, a minute of a beamline that's booked twice, a stretch outside its session or rates for a
-    beamline with no bookings.
+    id, a minute of a beamline that's booked twice, a stretch outside its session, rates for a
+    beamline with no bookings or a fault of more than 365 days.
   - They're always refused if the ledger has a document from a later day, or an open invoice for a
     session that they lack.
   - Otherwise they're refused only if a booking that's over has no rate, or could cost too much to

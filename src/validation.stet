@@ -2,10 +2,13 @@
 import time { Date }
 import ./periods { Period }
 import ./record_rules {
-  datasets_in, has_no_overlap, has_sound_beamlines, has_sound_datasets, has_sound_publications,
-  has_stretches_inside, has_unique_booking_ids, is_consistent, is_taken_by, lists_sessions_once,
+  are_within_a_year, datasets_in, has_no_overlap, has_sound_beamlines, has_sound_datasets,
+  has_sound_publications, has_stretches_inside, has_unique_booking_ids, is_consistent, is_taken_by,
+  lists_sessions_once,
 }
-import ./records { Dataset, Name, Records, Session }
+import ./records { Dataset, Fault, Name, Records, Session }
+
+const max_fault_days = 365
 
 pub type Problem =
   | repeated_id(Name)
@@ -21,6 +24,7 @@ pub type Problem =
   | taken_outside_session(dataset: Name)
   | published_too_early(publication: Name, dataset: Name)
   | double_booked(Name, Name)
+  | fault_too_long(start: Date, end: Date)  // In UTC.
 
 pub Problem is Shown {
   fn text(self) -> Text {
@@ -40,6 +44,8 @@ pub Problem is Shown {
       :published_too_early(publication, dataset) =>
         "{publication} came out before {dataset} was taken"
       :double_booked(first, second) => "{first} and {second} overlap on the same beamline"
+      :fault_too_long(start, end) =>
+        "a fault from {start} to {end} lasts more than {max_fault_days} days"
     }
   }
 }
@@ -52,6 +58,7 @@ pub fn validate(records: Records) fails Problem {
   validate_datasets(records)
   validate_stretches(records.sessions)
   validate_beamlines(records)
+  validate_faults(records.faults)
 }
 
 fn validate_bookings(records: Records) fails Problem {
@@ -168,6 +175,17 @@ fn validate_beamlines(records: Records) fails Problem {
   beamlines = Set.of(records.rate_tables.map(rates => rates.beamline))
   for fault in records.faults {
     if fault.beamline is some(name) and not beamlines.has(name) { fail :unknown_beamline(name) }
+  }
+}
+
+// A mistyped year would have a beamline's later sessions lost, and their invoices refunded.
+fn validate_faults(faults: [Fault]) fails Problem {
+  claim succeeds == are_within_a_year(faults)
+
+  for fault in faults {
+    if fault.end - fault.start > 24h * max_fault_days {
+      fail :fault_too_long(time.date(fault.start), time.date(fault.end))
+    }
   }
 }
 

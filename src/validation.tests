@@ -115,6 +115,34 @@ test "a stretch can't reach outside its session, even if its dataset isn't requi
     == "a stretch of extra reaches outside its session"
 }
 
+fn fault_between(start: Str, end: Str) -> Fault {
+  Fault {
+    cause: each(:facility, :team),
+    beamline: each(none, "north"),
+    start: time.parse(start) else panic("{start} isn't a time"),
+    end: time.parse(end) else panic("{end} isn't a time"),
+  }
+}
+
+test "a fault may last exactly 365 times 24 hours, even if it touches a minute more" {
+  year = fault_between("2026-03-02T09:00:30Z", "2027-03-02T09:00:30Z")
+  overlapping = Fault { ..year, start: year.start + 1h, end: year.end + 1h }
+  expect verdict(it => it.faults = [year, overlapping]) == "accepted"
+}
+
+test "a longer fault is refused by its dates in UTC, whatever its cause and whenever it is" {
+  (start, end, dates) = each(
+    ("2026-03-02T09:00:30Z", "2027-03-02T09:00:30.000001Z", "2026-03-02 to 2027-03-02"),
+    ("2028-01-01T00:00:00Z", "2029-01-01T00:00:00Z", "2028-01-01 to 2029-01-01"),
+    ("2026-03-02T00:30:00+01:00", "2062-03-02T23:30:00-01:00", "2026-03-01 to 2062-03-03"),
+    ("0026-03-02T09:00:00Z", "9999-12-31T23:59:59Z", "0026-03-02 to 9999-12-31"),
+  )
+
+  long = fault_between(start, end)
+  expect verdict(it => it.faults = [fault("09:00", "10:00"), long])
+    == "a fault from {dates} lasts more than 365 days"
+}
+
 type Hour = Int where 0 <= it <= 20
 type Hours = Int where 1 <= it <= 5
 

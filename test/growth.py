@@ -36,7 +36,8 @@ def short_faults(n):
 
 
 def long_faults_everywhere(n):
-    return {"faults": [{"cause": "facility", **span(i, 0, 50 * n), "beamline": None} for i in range(n)]}
+    """Each covers a tenth of the slots, which at the larger size is nearly the year that's allowed."""
+    return {"faults": [{"cause": "facility", **span(i, 0, 10 * n), "beamline": None} for i in range(n)]}
 
 
 def rate_tables(n):
