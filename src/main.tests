@@ -959,6 +959,29 @@ test "a longer outage can be entered as several faults" with scenarios {
   })
 }
 
+test "every command refuses a ledger with an edited line, by its document" with scenarios {
+  with_ledger(() => {
+    expect headings("issue records --ledger ledger --on 2026-09-02").size == 2
+    issued = read_file_bytes("ledger") else panic("there's a ledger")
+    more_money = issued.replace("11550.00", "21550.00")
+    lost_minute = issued.replace(`"charged_minutes": 100`, `"charged_minutes": 101`)
+    (edited, number) = each(
+      (more_money.replace("12690.00", "22690.00"), 2),
+      (more_money, 2),
+      (lost_minute.replace("7000.00", "7070.00").replace("7765.00", "7835.00"), 1),
+    )
+
+    write_file("ledger", edited)
+    message = "document {number} has a line whose minutes, rate and amount don't agree"
+    for command in ["issue records --on 2026-11-16", "preview records", "history"] {
+      expect run_command("{command} --ledger ledger")
+        == refusal("the ledger can't be read: {message}")
+    }
+
+    expect read_file_bytes("ledger") == edited
+  })
+}
+
 test "a ledger whose refund is for another invoice is refused" with scenarios {
   with_ledger(() => {
     write_file("ledger", saved_ledger.replace(`"invoice": 2`, `"invoice": 1`))
