@@ -58,6 +58,13 @@ pub spec fn is_priced(line: Line) -> Bool {
   0 <= line.charged_minutes * line.hourly_rate.units - line.amount.units * 60 < 60
 }
 
+// Each line is priced right, and charges only minutes that were booked and weren't lost.
+pub spec fn has_sound_lines(bill: Bill) -> Bool {
+  every line in bill.lines {
+    is_priced(line) and line.charged_minutes <= line.booked_minutes - line.lost_minutes
+  }
+}
+
 // Whether the line has this booking's id, work, minutes and rate. It may be for just a share.
 pub spec fn describes(
   line: Line,

@@ -34,3 +34,10 @@ pub fn Document.date(self) -> Date {
     :refund(refund) => refund.date
   }
 }
+
+internal fn Document.bill(self) -> read Bill {
+  match self {
+    :invoice(invoice) => invoice.bill
+    :refund(refund) => refund.bill
+  }
+}

@@ -1,6 +1,7 @@
 // Every invoice and refund that has been issued, in order.
 import json { Json }
 import time { Date }
+import ./bill_rules { has_sound_lines }
 import ./documents { Document, Invoice }
 import ./records { Name }
 
@@ -17,6 +18,9 @@ pub type Ledger {
     @documents.sum(document => cents_charged(document, session, team))
       == cents_open(@open_invoices.get(session), team)
   }
+
+  // Nothing is invoiced or refunded for more or less than its minutes cost, or for lost time.
+  claim every document in @documents { has_sound_lines(document.bill()) }
 
   // Numbers have no gaps, and dates don't go back.
   claim every i, document in @documents {

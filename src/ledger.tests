@@ -1,7 +1,8 @@
+import random { Rng }
 import ./bills { Bill, Line }
 import ./documents { Refund }
 import ./promises { Withheld }
-import ./records { Amount }
+import ./records { Amount, Money }
 import ./samples { day }
 
 fn bill(team: Str, amount: Amount) -> Bill {
@@ -65,4 +66,59 @@ test "a saved ledger that bills twice, or is empty, is refused" {
   twice = json.encode(SavedLedger { documents: [:invoice(invoice(1)), :invoice(invoice(2))] })
   expect Ledger.from_json(twice) fails Inconsistent { position: 2 }
   expect Ledger.from_json(each("", `{}`)) fails json.Error { .. }
+}
+
+fn verdict(source: Str) -> Text {
+  _ = Ledger.from_json(source) catch e { return "{e}" }
+  "accepted"
+}
+
+fn wrong_line_in(number: Int) -> Text {
+  "document {number} has a line whose minutes, rate and amount don't agree"
+}
+
+// Returns a line that's usually right, and is otherwise a minute or a cent out.
+fn draw_line(edit rng: Rng) -> Line {
+  booked = rng.below(200)
+  lost = rng.below(booked + 1)
+  charged = if rng.chance(0.8) {
+    rng.below(booked - lost + 1)
+  } else {
+    booked - lost + rng.below(2)
+  }
+
+  cents_per_hour = rng.below(500_000)
+  slip = if rng.chance(0.8) { 0 } else { rng.between(-1, 1) }
+  Line {
+    booking: "a",
+    work: rng.choice(records.Work.all) else panic("there are kinds of work"),
+    booked_minutes: booked,
+    lost_minutes: lost,
+    charged_minutes: charged,
+    hourly_rate: Money.units(cents_per_hour),
+    amount: Money.units(max(charged * cents_per_hour / 60 + slip, 0)),
+  }
+}
+
+fn is_right(line: Line) -> Bool {
+  line.amount.units == line.charged_minutes * line.hourly_rate.units / 60
+    and line.charged_minutes + line.lost_minutes <= line.booked_minutes
+}
+
+test "a ledger opens just if its lines are right, or else the first document is named" (seed: u64) {
+  var rng = random.new(seed)
+  invoices = List.filled_by(3, i => {
+    lines = List.filled_by(rng.between(1, 3), _ => draw_line(edit rng))
+    Invoice { ..invoice(i + 1), bill: Bill.of("s{i}", "ada", lines) else panic("that's small") }
+  })
+
+  source = json.encode(SavedLedger { documents: invoices.map(it => Document.invoice(it)) })
+  if invoices.first_where(it => not it.bill.lines.all(is_right)) is some(wrong) {
+    expect verdict(source) == wrong_line_in(wrong.number)
+
+    // It's named even if no total adds up.
+    expect verdict(source.replace(`"total":`, `"total":1`)) == wrong_line_in(wrong.number)
+  } else {
+    expect verdict(source) == "accepted"
+  }
 }
