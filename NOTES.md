@@ -29,6 +29,9 @@
 13. Nothing is issued from JSON records that lack one of the five lists.
 14. Nothing is issued from records with a fault of more than 365 times 24 hours, whatever its cause
     and the day being settled.
+15. Nothing is issued from a ledger with a line whose amount isn't its charged minutes at its rate,
+    rounded down to the cent, or that charges more than its booked minutes less its lost ones. Every
+    ledger that the program wrote still opens.
 
 ## Other rules
 - A dataset was taken in the stretches of its `taken`, or else in its whole session. Stretches are
@@ -115,3 +118,5 @@
   reaches outside its session, even if the dataset isn't required. The last names the dataset.
 - A fault's length is measured exactly, and not in the minutes that it touches. The refusal gives
   the dates in UTC of the first one in the list that's too long.
+- A ledger's wrong line is reported ahead of a total that doesn't add up or a document that's out of
+  order. A figure that no line could have, such as a negative amount, makes its line wrong too.

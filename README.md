@@ -92,6 +92,13 @@ gives the dates of its start and its end, in UTC. Enter a longer outage as sever
 touch or overlap. Other mistyped dates often aren't caught, such as a publication that's too late or
 a declaration that's too early.
 
+## The ledger
+
+Wherever a ledger is read, it's refused if a line's amount isn't its charged minutes at its rate,
+rounded down to the cent, or if a line charges more than its booked minutes less its lost ones. The
+refusal names the first such invoice or refund by its number, as in "document 2". An edit that
+passes the checks, such as another team's name, isn't caught.
+
 ## The library
 
 In your own project, run `stet add DIR facility/beamtime`, where DIR is this folder. beamtime.stet
@@ -176,6 +183,10 @@ After a run:
 
 src/bill_rules.stet says exactly what a full cost is, and src/charge_rules.stet what's due of it.
 
+On every invoice and refund in a ledger, whether it was issued or read back, each line's amount is
+its charged minutes at its rate, rounded down to the cent, and no line charges more than its booked
+minutes less its lost ones. The check for that passes every line that `settle` issues.
+
 Three things are proved of the command:
 
 - `preview` and `history` write no file.
@@ -202,9 +213,11 @@ The proofs stop short of these.
   only tested that the order of the records never changes a bill, and that no odd minute moves
   because a session is lost, withholds other data or has a minimum.
 - That `settle` doesn't panic, as it would if the ledger's check failed, and that a refusal names
-  the right record.
-- Reading and writing JSON, the text of statements and refusals, and the rest of the command,
-  including how it gets today's date from the clock.
+  the right record or document.
+- Reading and writing JSON, including that records need all five lists and that a saved ledger opens
+  again.
+- The text of statements and refusals, and the rest of the command, including how it gets today's
+  date from the clock.
 - That another project can add the library and run the example above, and how long a run takes.
 
 Generated histories are compared with a minute-by-minute model, on every line of every statement.

@@ -65,3 +65,4 @@ pub type Problem = validation.Problem
 pub type LedgerMismatch = billing.LedgerMismatch
 pub type CostError = costs.CostError
 pub type Inconsistent = ledger.Inconsistent
+pub type WrongLine = ledger.WrongLine

@@ -58,12 +58,12 @@ pub spec fn is_priced(line: Line) -> Bool {
   0 <= line.charged_minutes * line.hourly_rate.units - line.amount.units * 60 < 60
 }
 
-// Each line is priced right, and charges only minutes that were booked and weren't lost.
-pub spec fn has_sound_lines(bill: Bill) -> Bool {
-  every line in bill.lines {
-    is_priced(line) and line.charged_minutes <= line.booked_minutes - line.lost_minutes
-  }
+// The line is priced right, and charges only minutes that were booked and weren't lost.
+pub spec fn is_sound_line(line: Line) -> Bool {
+  is_priced(line) and line.charged_minutes <= line.booked_minutes - line.lost_minutes
 }
+
+pub spec fn has_sound_lines(bill: Bill) -> Bool { bill.lines.all(line => is_sound_line(line)) }
 
 // Whether the line has this booking's id, work, minutes and rate. It may be for just a share.
 pub spec fn describes(
@@ -224,4 +224,39 @@ pub proof fn wholly_lost_means_no_minute_is_left(session: Session, records: Reco
   prove every minute in minute_of(session.start)..minute_of(session.end) {
     minutes[minute - minute_of(session.start)] == minute
   }
+}
+
+pub proof fn a_full_cost_has_sound_lines(
+  full: Bill,
+  session: Session,
+  records: Records,
+  day: Date,
+) {
+  require is_bill_for(full, session, records, day)
+
+  claim has_sound_lines(full)
+
+  prove every line in full.lines[1..] {
+    every shared in records.shared_time {
+      if shared.sessions.has(session.id) and is_share(line, shared, session.id, records) {
+        line.charged_minutes <= line.booked_minutes - line.lost_minutes
+      }
+    }
+  } by {
+    a_share_is_within_the_whole(line, shared, session.id, records)
+  }
+}
+
+proof fn a_share_is_within_the_whole(line: Line, shared: SharedTime, id: Name, records: Records) {
+  claim if shared.sessions.has(id) and is_share(line, shared, id, records) {
+    line.charged_minutes <= line.booked_minutes - line.lost_minutes
+  }
+
+  prove every served in shared.sessions { minutes_booked_by(records, served) >= 0 }
+  prove if shared.sessions.has(id) {
+    minutes_booked_by(records, id)
+      <= shared.sessions.sum(served => minutes_booked_by(records, served))
+  }
+
+  prove minutes_to_share(records, shared) >= 0
 }

@@ -6,8 +6,8 @@ import json { Json }
 import time { Date }
 import ./beamlines { beamlines_in }
 import ./bill_rules {
-  can_be_costed, has_beam, has_ended, is_bill_for, is_wholly_lost, minutes_between, minutes_charged,
-  minutes_lost, minutes_on, minutes_to_share,
+  can_be_costed, has_beam, has_ended, has_sound_lines, is_bill_for, is_wholly_lost, minutes_between,
+  minutes_charged, minutes_lost, minutes_on, minutes_to_share,
 }
 import ./bills { Bill }
 import ./charge_rules {
@@ -384,7 +384,9 @@ fn settle_session(
   day: Date,
 ) {
   proved require if due is some(bill) {
-    bill.session == session.id and not keeps_promise(session, published, day)
+    bill.session == session.id
+      and not keeps_promise(session, published, day)
+      and has_sound_lines(bill)
   }
 
   claim ledger.open_invoices.get(session.id)?.bill == due

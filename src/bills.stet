@@ -13,6 +13,8 @@ pub data Line {
   amount: Amount,
 }
 
+pub Line is Json
+
 // How many of the minutes in which required data was taken are withheld, if that's not all of them.
 pub data Part { withheld_minutes: Size, taken_minutes: Size }
   where 0 < withheld_minutes < taken_minutes

@@ -68,6 +68,8 @@ test "a saved ledger that bills twice, or is empty, is refused" {
   expect Ledger.from_json(each("", `{}`)) fails json.Error { .. }
 }
 
+fn saved(take documents: List<Document>) -> Text { json.encode(SavedLedger { documents }) }
+
 fn verdict(source: Str) -> Text {
   _ = Ledger.from_json(source) catch e { return "{e}" }
   "accepted"
@@ -112,7 +114,7 @@ test "a ledger opens just if its lines are right, or else the first document is 
     Invoice { ..invoice(i + 1), bill: Bill.of("s{i}", "ada", lines) else panic("that's small") }
   })
 
-  source = json.encode(SavedLedger { documents: invoices.map(it => Document.invoice(it)) })
+  source = saved(invoices.map(it => Document.invoice(it)))
   if invoices.first_where(it => not it.bill.lines.all(is_right)) is some(wrong) {
     expect verdict(source) == wrong_line_in(wrong.number)
 
@@ -121,4 +123,34 @@ test "a ledger opens just if its lines are right, or else the first document is 
   } else {
     expect verdict(source) == "accepted"
   }
+}
+
+test "a wrong line is named by its document's number, even on a refund or out of order" {
+  sound = bill("ada", 600)
+  wrong = Bill.of("a", "ada", [Line { ..sound.lines[0], lost_minutes: each(1, 61) }])
+    else panic("one line can't be too large")
+  expect verdict(saved([:invoice(invoice(1)), :refund(Refund { ..refund(2), bill: wrong })]))
+    == wrong_line_in(2)
+  expect verdict(saved([
+    :invoice(Invoice { ..invoice(1), bill: wrong }),
+    :refund(Refund { ..refund(2), bill: wrong }),
+  ])) == wrong_line_in(1)
+  expect verdict(saved([:invoice(invoice(3)), :invoice(Invoice { ..invoice(7), bill: wrong })]))
+    == wrong_line_in(7)
+}
+
+test "a figure that no line could have, or whose price is too large to count, is wrong too" {
+  (was, now) = each(
+    (`"amount":600.00`, `"amount":-600.00`),
+    (`"amount":600.00`, `"amount":600.001`),
+    (`"charged_minutes":60`, `"charged_minutes":-60`),
+    (`_minutes":60`, `_minutes":72000000000000000`),
+  )
+
+  expect verdict(saved([:invoice(invoice(1))]).replace(was, now)) == wrong_line_in(1)
+}
+
+test "a ledger that's damaged in another way isn't blamed on a line's figures" {
+  (was, now) = each((`"total":600.00`, `"total":601.00`), (`"beam"`, `"bream"`), ("}]}", ""))
+  expect Ledger.from_json(saved([:invoice(invoice(1))]).replace(was, now)) fails json.Error { .. }
 }

@@ -19,7 +19,9 @@ proof fn due_is_sound(
     if cost is some(full) { is_bill_for(full, session, records, day) }
 
   claim if due is some(bill) {
-    bill.session == session.id and not keeps_promise(session, published, day)
+    bill.session == session.id
+      and not keeps_promise(session, published, day)
+      and has_sound_lines(bill)
   }
 
   claim if is_due(before, cost, tally, minimum) { before == due }
@@ -29,6 +31,7 @@ proof fn due_is_sound(
     charge_rules.due_is_within_full(full, tally, minimum)
     charge_rules.a_kept_promise_withholds_nothing(session, records.faults, published, day)
     charge_rules.only_one_bill_is_due(before, due, cost, tally, minimum)
+    bill_rules.a_full_cost_has_sound_lines(full, session, records, day)
   }
 }
 
