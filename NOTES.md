@@ -1,10 +1,7 @@
 # Notes
 
 ## Open questions
-- Should a session pay its whole minimum if it had fewer minutes of beam than that, because it was
-  short or the facility's faults took the rest? That would break rules 3, 4 and 9. For now it pays
-  for just the minutes that it had, so 45 with a minimum of 60. If that raises its bill, the Minimum
-  line still gives the table's 60.
+None.
 
 ## Rules that must always hold
 1. A session stays free only while each of its required datasets is published or within its
@@ -54,7 +51,8 @@
 - If a session has withheld minutes, its beam line is raised to its minimum, or to all its minutes
   that weren't lost if those are fewer. That's once for the session, and its shares aren't raised.
 - A bill shows its minimum, on its invoice and its refund, only if that added minutes to its beam
-  line, even at a rate of zero. So a bill for the whole never does.
+  line, even at a rate of zero. So a bill for the whole never does. It's the table's number, even if
+  the session had fewer minutes than that and pays for just those.
 - A session's Charge is the total of its open invoice after the run, or 0.00 if it has none. It's
   left out until the session is over.
 - A late publication is refunded, however late. Whatever is still withheld is invoiced afresh.

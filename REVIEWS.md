@@ -91,3 +91,7 @@ These were seen too, and aren't counted as bugs, for the same reasons as above.
     the sample on 2026-09-02. In the ledger, add 10,000.00 to invoice 2's beam line and total. The
     run on 2026-11-16 refunds 22,690.00, with 165 minutes at 4,200.00 an hour shown as 21,550.00.
     Change its team instead, and Lindqvist's 12,690.00 is refunded to Okafor.
+
+## What the owner decided
+Points 3 and 9 are fixed, and so are the fault's year in 11 and the edited amount in 12. Point 1 is
+settled as it stands, and the rest stay as they are.
