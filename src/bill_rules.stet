@@ -252,11 +252,8 @@ proof fn a_share_is_within_the_whole(line: Line, shared: SharedTime, id: Name, r
     line.charged_minutes <= line.booked_minutes - line.lost_minutes
   }
 
-  prove every served in shared.sessions { minutes_booked_by(records, served) >= 0 }
   prove if shared.sessions.has(id) {
     minutes_booked_by(records, id)
       <= shared.sessions.sum(served => minutes_booked_by(records, served))
   }
-
-  prove minutes_to_share(records, shared) >= 0
 }

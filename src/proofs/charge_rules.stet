@@ -187,14 +187,12 @@ pub proof fn publishing_never_raises_a_charge(
   }
 
   prove 0 <= now.withheld <= was.withheld and 0 <= now.withheld_left <= was.withheld_left
-  prove was.withheld <= was.taken <= now.taken and 0 <= now.spare_left <= was.spare_left
   prove every line in full.lines {
     cents_for(minutes_due(line, now, minimum), line)
       <= cents_for(minutes_due(line, was, minimum), line)
   } by {
     a_smaller_part_is_no_more(now.spare_left, was.spare_left, now, was)
     a_smaller_part_is_no_more(line.charged_minutes, line.charged_minutes, now, was)
-    prove 0 <= minutes_due(line, now, minimum) <= minutes_due(line, was, minimum)
   }
 }
 
