@@ -224,7 +224,7 @@ Generated histories are compared with a minute-by-minute model, on every line of
 They have ties, bookings at midnight and still to come, changes of rate and of minimum, faults with
 seconds, overlapping stretches, lost sessions and datasets, publications and corrections, and each
 step is run again with the records shuffled. `issue` is tested against crashes, power cuts, lost
-output and runs at the same time, and on the two ledgers in sample/, which earlier versions wrote.
+output and runs at the same time, and on two ledgers that earlier versions wrote.
 
 Time and memory grow in step with the records, for a given number of beamlines. Invoicing 300,000
 sessions with 100,000 faults takes about four seconds and 1 GB, or 2.5 GB with `--json`. One

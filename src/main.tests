@@ -6,19 +6,19 @@ import server/scenarios {
 
 const sample: [u8] = embed "../sample/records.json"
 const shift: [u8] = embed "../sample/shift.json"
-const overlaps: [u8] = embed "../sample/overlaps.json"
-const lost_datasets: [u8] = embed "../sample/lost-datasets.json"
+const overlaps: [u8] = embed "../test/fixtures/overlaps.json"
+const lost_datasets: [u8] = embed "../test/fixtures/lost-datasets.json"
 const minimum: [u8] = embed "../sample/minimum.json"
-const minimum_tables: [u8] = embed "../sample/minimum-tables.json"
-const minimum_not_due: [u8] = embed "../sample/minimum-not-due.json"
-const survey: [u8] = embed "../sample/survey.json"
-const not_required: [u8] = embed "../sample/not-required.json"
+const minimum_tables: [u8] = embed "../test/fixtures/minimum-tables.json"
+const minimum_not_due: [u8] = embed "../test/fixtures/minimum-not-due.json"
+const survey: [u8] = embed "../test/fixtures/survey.json"
+const not_required: [u8] = embed "../test/fixtures/not-required.json"
 
 // The first version of the program wrote this. Don't write it afresh to get a test to pass.
-const saved_ledger: [u8] = embed "../sample/ledger.json"
+const saved_ledger: [u8] = embed "../test/fixtures/ledger.json"
 
 // A version that still charged a wholly lost session for its shares wrote this, for plasma-1.
-const lost_session_ledger: [u8] = embed "../sample/ledger-lost-session.json"
+const lost_session_ledger: [u8] = embed "../test/fixtures/ledger-lost-session.json"
 
 fn with_tool(scene: fn()) {
   scenarios.run(main, autostart: false, files: [("records", sample)], scene)
