@@ -3,29 +3,50 @@ import server/scenarios {
   CommandResult, check_all_or_nothing, check_concurrent, move_clock, read_file_bytes, run_command,
   set_disk_fault, start_command, wait, write_file,
 }
+import ./command/inputs {
+  adding, everywhere, fault_json, lost_datasets, lost_session_ledger, minimum, minimum_not_due,
+  minimum_tables, not_required, one_good_shot, overlaps, rates_json, sample, saved_ledger,
+  setting_minimum, shift, survey,
+}
 
-const sample: [u8] = embed "../sample/records.json"
-const shift: [u8] = embed "../sample/shift.json"
-const overlaps: [u8] = embed "../test/fixtures/overlaps.json"
-const lost_datasets: [u8] = embed "../test/fixtures/lost-datasets.json"
-const minimum: [u8] = embed "../sample/minimum.json"
-const minimum_tables: [u8] = embed "../test/fixtures/minimum-tables.json"
-const minimum_not_due: [u8] = embed "../test/fixtures/minimum-not-due.json"
-const survey: [u8] = embed "../test/fixtures/survey.json"
-const not_required: [u8] = embed "../test/fixtures/not-required.json"
-
-// The first version of the program wrote this. Don't write it afresh to get a test to pass.
-const saved_ledger: [u8] = embed "../test/fixtures/ledger.json"
-
-// A version that still charged a wholly lost session for its shares wrote this, for plasma-1.
-const lost_session_ledger: [u8] = embed "../test/fixtures/ledger-lost-session.json"
-
+// Runs a scene with the sample in the file named "records".
 fn with_tool(scene: fn()) {
   scenarios.run(main, autostart: false, files: [("records", sample)], scene)
 }
 
+// Runs a scene in 2027, with an empty ledger in the file named "ledger".
+fn with_ledger(scene: fn()) {
+  with_tool(() => {
+    move_clock(Date { year: 2027, month: 1, day: 9 }.start_of_day() + 12h - Clock.now())
+    expect run_command("init --ledger ledger")
+      == CommandResult { stdout: "Started an empty ledger.\n" }
+    scene()
+  })
+}
+
+// Returns the first line of each invoice and refund that the command prints.
+fn headings(arguments: Str) -> List<Text> {
+  outcome = run_command(arguments)
+  expect outcome.exit_code == 0
+  outcome.stdout.lines().filter(line => line.contains(" for session ")).map(line => "{line}")
+}
+
 fn refusal(message: Str) -> CommandResult {
   CommandResult { exit_code: 1, stderr: "beamtime: {message}\n" }
+}
+
+// Expects each command to be refused with this message, and the ledger to be left alone.
+fn expect_refused(commands: [Str], message: Str) {
+  before = read_file_bytes("ledger") else panic("there's a ledger")
+  for command in commands { expect run_command(command) == refusal(message) }
+  expect read_file_bytes("ledger") == before
+}
+
+// Expects that of a preview and an issue of the changed records.
+fn expect_records_refused(changed: [u8], day: Str, message: Str) {
+  write_file("changed", changed)
+  commands = ["preview changed --on {day}", "issue changed --ledger ledger --on {day}"]
+  expect_refused(commands, message)
 }
 
 test "a preview shows what's due" with scenarios {
@@ -90,23 +111,6 @@ test "damaged records are billed or refused, without a panic" (position: u16, ne
   _ = settle(edit ledger, records, Date { year: 2026, month: 10, day: 1 }) catch _ { return }
 }
 
-// Runs a scene in 2027, with an empty ledger in the file named "ledger".
-fn with_ledger(scene: fn()) {
-  with_tool(() => {
-    move_clock(Date { year: 2027, month: 1, day: 9 }.start_of_day() + 12h - Clock.now())
-    expect run_command("init --ledger ledger")
-      == CommandResult { stdout: "Started an empty ledger.\n" }
-    scene()
-  })
-}
-
-// Returns the first line of each invoice and refund that the command prints.
-fn headings(arguments: Str) -> List<Text> {
-  outcome = run_command(arguments)
-  expect outcome.exit_code == 0
-  outcome.stdout.lines().filter(line => line.contains(" for session ")).map(line => "{line}")
-}
-
 test "a year of billing" with scenarios {
   with_ledger(() => {
     private = "Invoice 1, 2026-06-01, to Okafor for session shock-2"
@@ -160,35 +164,19 @@ test "a refusal gives its cause, and leaves the ledger alone" with scenarios {
     )
 
     write_file("changed", changed)
-    expect run_command("issue changed --ledger ledger") == refusal(cause)
-    expect read_file_bytes("ledger") == saved_ledger
+    expect_refused(["issue changed --ledger ledger"], cause)
   })
-}
-
-// Returns the records with more entries at the start of one of their top-level lists.
-fn adding(source: [u8], list: Str, entries: [Str]) -> List<u8> {
-  opening = "\n  \"{list}\": ["
-  source.replace(opening, opening + entries.join(",") + ",")
-}
-
-fn rates_json(beamline: Str, from: Str, beam: Int) -> Text {
-  """
-    \{"beamline": "{beamline}", "from": "{from}T00:00:00Z",
-    "beam": {beam}, "setup": 900, "calibration": 1200}
-    """
 }
 
 test "rates for a misspelled beamline are refused, and nothing is issued" with scenarios {
   with_ledger(() => {
-    empty = read_file_bytes("ledger")
     misspelled = rates_json("North", each("2026-03-01", "2027-06-01"), 5100)
-    write_file("records", adding(sample, "rate_tables", [misspelled]))
-    for command in ["preview records", "issue records --ledger ledger"] {
-      expect run_command("{command} --on 2026-09-02")
-        == refusal("a rate table is for North, which has no bookings")
-    }
-
-    expect read_file_bytes("ledger") == empty
+    changed = adding(sample, "rate_tables", [misspelled])
+    expect_records_refused(
+      changed,
+      "2026-09-02",
+      "a rate table is for North, which has no bookings",
+    )
   })
 }
 
@@ -234,16 +222,6 @@ test "a beamline may have rates for a session to come, or for shared time alone"
       """
   })
 }
-
-// Returns a fault on the north beamline, between two times on the day of the sample's sessions.
-fn fault_json(cause: Str, start: Str, end: Str) -> Text {
-  """
-    \{"cause": "{cause}", "beamline": "north",
-    "start": "2026-03-02T{start}Z", "end": "2026-03-02T{end}Z"}
-    """
-}
-
-fn everywhere(fault: Str) -> Text { fault.replace(`"beamline": "north",`, "") }
 
 test "a session that's wholly lost shows as 0.00, and gets no invoice" with scenarios {
   with_tool(() => {
@@ -682,16 +660,9 @@ test "a minimum changes nothing if no minute is withheld, or all of them are" wi
   })
 }
 
-// Just five minutes of the shift are private.
-fn one_good_shot() -> List<u8> { shift.replace("T14:30", "T13:05") }
-
-fn with_minimum(source: [u8], minutes: Int) -> List<u8> {
-  source.replace(`"calibration": 1200`, `"calibration": 1200, "minimum_minutes": ` + "{minutes}")
-}
-
 test "a negative minimum is refused by the field's name" with scenarios {
   with_tool(() => {
-    write_file("records", with_minimum(one_good_shot(), -15))
+    write_file("records", setting_minimum(one_good_shot(), -15))
     expect run_command("preview records --on 2026-06-01")
       == refusal(`the records can't be read: "rate_tables[0].minimum_minutes": must be at least 0`)
   })
@@ -724,7 +695,7 @@ test "a new minimum corrects an invoice, and is repeated on the refund" with sce
 
       """
 
-    write_file("records", with_minimum(one_good_shot(), 60))
+    write_file("records", setting_minimum(one_good_shot(), 60))
     expect run_command("issue records --ledger ledger --on 2026-06-02").stdout == """
       == Sessions on 2026-06-02 ==
       Session   Team       Full cost    Charge  Verdict     Withheld
@@ -786,7 +757,7 @@ test "in JSON, only a bill that was raised has a minimum" with scenarios {
   with_ledger(() => {
     // With no minimum, the beam line charges 8 minutes.
     for (minutes, day) in [(8, "2026-06-01"), (60, "2026-06-02"), (60, "2026-12-01")] {
-      write_file("records", with_minimum(one_good_shot(), minutes))
+      write_file("records", setting_minimum(one_good_shot(), minutes))
       expect run_command("issue records --ledger ledger --on {day}").exit_code == 0
     }
 
@@ -894,20 +865,9 @@ test "data that isn't required counts only once it's published, and if it has ti
   })
 }
 
-// Runs both commands on changed records, once the sample has been issued on the same day.
-fn expect_records_refused(changed: [u8], day: Str, message: Str) {
-  expect run_command("issue records --ledger ledger --on {day}").exit_code == 0
-  before = read_file_bytes("ledger")
-  write_file("changed", changed)
-  for command in ["preview changed", "issue changed --ledger ledger"] {
-    expect run_command("{command} --on {day}") == refusal(message)
-  }
-
-  expect read_file_bytes("ledger") == before
-}
-
 test "records that lack a list are refused, and nothing is issued" with scenarios {
   with_ledger(() => {
+    expect run_command("issue records --ledger ledger --on 2026-12-01").exit_code == 0
     list = each("publications", "faults")
     var changed = json.parse(sample).root().tree()
     _ = changed.remove(list)
@@ -917,13 +877,14 @@ test "records that lack a list are refused, and nothing is issued" with scenario
 }
 
 test "a fault that ends in the wrong year is refused, and nothing is refunded" with scenarios {
-  with_ledger(
-    () => expect_records_refused(
+  with_ledger(() => {
+    expect run_command("issue records --ledger ledger --on 2026-09-02").exit_code == 0
+    expect_records_refused(
       sample.replace("2026-03-02T15:15", "2062-03-02T15:15"),
       "2026-09-02",
       "a fault from 2026-03-02 to 2062-03-02 lasts more than 365 days",
     )
-  )
+  })
 }
 
 test "a longer outage can be entered as several faults" with scenarios {
@@ -973,12 +934,13 @@ test "every command refuses a ledger with an edited line, by its document" with 
 
     write_file("ledger", edited)
     message = "document {number} has a line whose minutes, rate and amount don't agree"
-    for command in ["issue records --on 2026-11-16", "preview records", "history"] {
-      expect run_command("{command} --ledger ledger")
-        == refusal("the ledger can't be read: {message}")
-    }
+    commands = [
+      "issue records --ledger ledger --on 2026-11-16",
+      "preview records --ledger ledger",
+      "history --ledger ledger",
+    ]
 
-    expect read_file_bytes("ledger") == edited
+    expect_refused(commands, "the ledger can't be read: {message}")
   })
 }
 
