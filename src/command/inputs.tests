@@ -12,6 +12,8 @@ pub const minimum_tables: [u8] = embed "../../test/fixtures/minimum-tables.json"
 pub const minimum_not_due: [u8] = embed "../../test/fixtures/minimum-not-due.json"
 pub const survey: [u8] = embed "../../test/fixtures/survey.json"
 pub const not_required: [u8] = embed "../../test/fixtures/not-required.json"
+pub const odd_minutes: [u8] = embed "../../test/fixtures/odd-minutes.json"
+pub const short_session: [u8] = embed "../../test/fixtures/short-session.json"
 
 // The first version of the program wrote this. Don't write it afresh to get a test to pass.
 pub const saved_ledger: [u8] = embed "../../test/fixtures/ledger.json"
