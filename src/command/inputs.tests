@@ -14,6 +14,7 @@ pub const survey: [u8] = embed "../../test/fixtures/survey.json"
 pub const not_required: [u8] = embed "../../test/fixtures/not-required.json"
 pub const odd_minutes: [u8] = embed "../../test/fixtures/odd-minutes.json"
 pub const short_session: [u8] = embed "../../test/fixtures/short-session.json"
+pub const two_sessions: [u8] = embed "../../test/fixtures/two-sessions.json"
 
 // The first version of the program wrote this. Don't write it afresh to get a test to pass.
 pub const saved_ledger: [u8] = embed "../../test/fixtures/ledger.json"
