@@ -11,6 +11,7 @@ import ./src/documents
 import ./src/ledger
 import ./src/promises
 import ./src/records
+import ./src/statements
 import ./src/validation
 
 // Adds the invoices and refunds that are due on `day` to the ledger. To see them without issuing
@@ -53,9 +54,9 @@ pub type Line = bills.Line
 pub type Part = bills.Part
 
 // What `settle` returns.
-pub type Statement = billing.Statement
-pub type Assessment = billing.Assessment
-pub type Verdict = billing.Verdict
+pub type Statement = statements.Statement
+pub type Assessment = statements.Assessment
+pub type Verdict = statements.Verdict
 pub type Withheld = promises.Withheld
 pub type Breach = promises.Breach
 pub type Deadline = deadlines.Deadline

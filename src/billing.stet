@@ -2,7 +2,6 @@
 // issues the difference. It reads no file and no clock.
 part proofs/billing
 
-import json { Json }
 import time { Date }
 import ./beamlines { beamlines_in }
 import ./bill_rules {
@@ -10,41 +9,23 @@ import ./bill_rules {
   minutes_charged, minutes_lost, minutes_on, minutes_to_share,
 }
 import ./bills { Bill }
-import ./charge_rules {
-  has_freed_minute, is_due, is_part_of, minimum_of, minutes_unpublished, tally_of,
-  withholds_everything,
-}
+import ./charge_rules { is_due, is_part_of, minimum_of, tally_of }
 import ./charges { bill_due, is_partly_published }
 import ./costs { full_costs }
-import ./deadlines { Deadline, approaching, are_approaching }
-import ./documents { Document, Invoice, Refund, RefundReason }
+import ./deadlines { approaching, are_approaching }
+import ./documents { Invoice, Refund, RefundReason }
 import ./ledger { Ledger }
-import ./promises { Withheld, keeps_promise, names_breaches, published_by, withheld_datasets }
+import ./promises { keeps_promise, published_by, withheld_datasets }
 import ./record_rules {
   are_within_a_year, can_be_apportioned, has_stretches_inside, is_booked, is_consistent, is_session,
 }
-import ./records { Amount, Name, Records, Session, SharedTime }
+import ./records { Name, Records, Session, SharedTime }
+import ./settlement_rules {
+  are_all_settled, are_invoiced_whole, can_continue, does_no_harm, is_assessment, is_explained,
+  minutes_invoiced,
+}
+import ./statements { Assessment, Statement }
 import ./validation { Problem, validate }
-
-pub data Statement {
-  date: Date,
-  sessions: List<Assessment>,
-  issued: List<Document>,  // Only the new ones.
-  deadlines: List<Deadline>,
-}
-
-pub Statement is Json
-
-pub data Assessment {
-  session: Name,
-  team: Name,
-  verdict: Verdict,
-  withheld: List<Withheld>,
-  full_cost: Amount?,  // None until the session is over.
-  charge: Amount?,     // The total of its open invoice, or zero. None until the session is over.
-}
-
-pub type Verdict = not_over | free | chargeable
 
 pub type LedgerMismatch = already_past(Date) | missing_session(Name)
 
@@ -55,123 +36,6 @@ pub LedgerMismatch is Shown {
       :missing_session(id) => "session {id} has been invoiced, but isn't in the records"
     }
   }
-}
-
-// Each session has an open invoice for what's due, or none if there's nothing to pay.
-pub spec fn are_all_settled(
-  open: Map<Name, Invoice>,
-  sessions: [Session],
-  records: Records,
-  costs: Map<Name, Bill>,
-  published: Set<Name>,
-  day: Date,
-) -> Bool {
-  every it in sessions {
-    tally = tally_of(it, records.faults, published, day)
-    is_due(open.get(it.id)?.bill, costs.get(it.id), tally, minimum_of(it, records.rate_tables))
-  }
-}
-
-// A session that keeps its promise has no open invoice. Any other has one for its full cost, as
-// soon as there's something to pay.
-pub spec fn is_settled_whole(
-  open: Invoice?,
-  session: Session,
-  cost: Bill?,
-  published: Set<Name>,
-  day: Date,
-) -> Bool {
-  if not keeps_promise(session, published, day) and cost is some(bill) and bill.total > 0 {
-    open is some(invoice) and invoice.bill == bill
-  } else {
-    open is none
-  }
-}
-
-// Whatever the part and the minimum are, an invoice is never for a promise that was kept, for a
-// session that got no beam, or for more than the full cost. It's for just that if everything is
-// withheld, or if no dataset says when it was taken. Only a minimum can make it charge for the beam
-// time of published data.
-pub spec fn does_no_harm(
-  open: Invoice?,
-  session: Session,
-  cost: Bill?,
-  records: Records,
-  published: Set<Name>,
-  day: Date,
-) -> Bool {
-  is_deserved = not keeps_promise(session, published, day) and not is_wholly_lost(session, records)
-  is_untimed = session.datasets.all(it => it.taken is none)
-  is_whole = is_untimed or withholds_everything(session, records.faults, published, day)
-  unpublished = minutes_unpublished(session, records.faults, published, day)
-  (if open is some(it) {
-    is_deserved
-      and cost is some(full)
-      and 0 < it.bill.total <= full.total
-      and if it.bill.minimum_minutes is none {
-        it.bill.lines.all(line => line.work != :beam or line.charged_minutes <= unpublished)
-      }
-  }) and if is_whole { is_settled_whole(open, session, cost, published, day) }
-}
-
-// The document is for this session, has the day's date, and gives the true reason. `open` is the
-// invoice that the session had before.
-pub spec fn is_explained(
-  document: Document,
-  open: Invoice?,
-  session: Session,
-  published: Set<Name>,
-  day: Date,
-) -> Bool {
-  is_free = keeps_promise(session, published, day)
-  document.date() == day and match document {
-    :invoice(it) => it.bill.session == session.id
-      and not is_free
-      and names_breaches(it.withheld, session, published, day)
-    :refund(it) => open is some(invoice) and it.invoice == invoice.number and match it.reason {
-      :published => is_free and invoice.withheld.any(named => published.has(named.dataset))
-      :waived => is_free and invoice.withheld.all(named => not published.has(named.dataset))
-      :corrected => not is_free and not has_freed_minute(invoice.withheld, session, published, day)
-      :partly_published =>
-        not is_free and has_freed_minute(invoice.withheld, session, published, day)
-    }
-  }
-}
-
-pub spec fn is_assessment(
-  it: Assessment,
-  session: Session,
-  cost: Bill?,
-  open: Invoice?,
-  published: Set<Name>,
-  day: Date,
-) -> Bool {
-  it.session == session.id
-    and it.team == session.team
-    and it.full_cost == cost?.total
-    and (it.charge is not none) == has_ended(session.end, day)
-    and (if it.charge is some(charge) { charge == (open?.bill.total else 0) })
-    and names_breaches(it.withheld, session, published, day)
-    and match it.verdict {
-      :not_over => not has_ended(session.end, day)
-      :free => has_ended(session.end, day) and keeps_promise(session, published, day)
-      :chargeable => has_ended(session.end, day) and not keeps_promise(session, published, day)
-    }
-}
-
-// The ledger has nothing from a later day, and no open invoice for a session that the records lack.
-pub spec fn can_continue(ledger: Ledger, records: Records, day: Date) -> Bool {
-  (if ledger.documents.last() is some(last) { last.date() <= day })
-    and every id, _ in ledger.open_invoices { is_session(records, id) }
-}
-
-// The minutes of one booking that all of the open invoices charge for between them.
-pub spec fn minutes_invoiced(open: Map<Name, Invoice>, booking: Name) -> Int {
-  open.entry_list().sum(it => minutes_charged(it.value.bill.lines, booking))
-}
-
-pub spec fn are_invoiced_whole(open: Map<Name, Invoice>, sessions: [Name]) -> Bool {
-  every id in sessions { open.get(id) is some(invoice) and invoice.bill.part is none }
 }
 
 // Adds the invoices and refunds that are due on `day` to the ledger. To see them without issuing

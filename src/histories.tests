@@ -1,7 +1,7 @@
 // Plays generated histories through the library, and compares every statement with the model's.
 import random { Rng }
 import time { Date }
-import ./billing { Statement, settle }
+import ./billing { settle }
 import ./bills { Bill }
 import ./costs { full_costs }
 import ./ledger { Ledger }
@@ -11,6 +11,7 @@ import ./records {
   SharedTime, Stretch, Stretches,
 }
 import ./samples { day, paper }
+import ./statements { Statement }
 import ./validation { Problem }
 
 const teams = ["ada", "bo", "cy"]

@@ -4,10 +4,11 @@ import io
 import json
 import system
 import time { Date }
-import ./billing { Statement, settle }
+import ./billing { settle }
 import ./ledger { Ledger }
 import ./records { Records }
 import ./report
+import ./statements { Statement }
 
 // Bills free beam time whose results are kept private, and refunds it when they're published.
 data Options { command: Command }

@@ -1,12 +1,12 @@
 // A slow model of the billing, written from NOTES.md. It goes minute by minute, and uses the
 // library's types but none of its rules.
 import time { Date }
-import ./billing { Assessment, Statement }
 import ./bills { Bill, Line, Part }
 import ./deadlines { Deadline }
 import ./documents { Document, Invoice, Refund, RefundReason }
 import ./promises { Withheld }
 import ./records { Dataset, Money, RateTable, Records, Session, SharedTime, Work }
+import ./statements { Assessment, Statement }
 
 fn is_out(world: Records, dataset: Str, today: Date) -> Bool {
   world.publications.any(it => it.published_on <= today and it.datasets.any(id => id == dataset))

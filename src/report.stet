@@ -1,12 +1,12 @@
 // Statements and documents as text for people.
 import printf
 import unicode
-import ./billing { Assessment, Statement, Verdict }
 import ./bills { Bill, Part }
 import ./deadlines { Deadline }
 import ./documents { Document, RefundReason }
 import ./promises { Breach, Withheld }
 import ./records { Amount }
+import ./statements { Assessment, Statement, Verdict }
 
 pub fn statement_text(statement: Statement) -> Text {
   [

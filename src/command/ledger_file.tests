@@ -4,8 +4,8 @@ import server/scenarios {
   CommandResult, check_all_or_nothing, check_concurrent, move_clock, read_file_bytes, run_command,
   set_disk_fault, start_command, wait, write_file,
 }
-import ../billing { Statement }
 import ../main { expect_refused, headings, refusal, with_ledger }
+import ../statements { Statement }
 import ./inputs { adding, fault_json, lost_session_ledger, sample, saved_ledger }
 
 // A change to a bill's lines or their order would have every open invoice refunded and replaced.

@@ -1,0 +1,131 @@
+// What has to be true of the ledger and the statement after a run, for the claims on billing. It
+// calls none of the code that it judges.
+import time { Date }
+import ./bill_rules { has_ended, is_wholly_lost, minutes_charged }
+import ./bills { Bill }
+import ./charge_rules {
+  has_freed_minute, is_due, minimum_of, minutes_unpublished, tally_of, withholds_everything,
+}
+import ./documents { Document, Invoice }
+import ./ledger { Ledger }
+import ./promises { keeps_promise, names_breaches }
+import ./record_rules { is_session }
+import ./records { Name, Records, Session }
+import ./statements { Assessment }
+
+// Each session has an open invoice for what's due, or none if there's nothing to pay.
+pub spec fn are_all_settled(
+  open: Map<Name, Invoice>,
+  sessions: [Session],
+  records: Records,
+  costs: Map<Name, Bill>,
+  published: Set<Name>,
+  day: Date,
+) -> Bool {
+  every it in sessions {
+    tally = tally_of(it, records.faults, published, day)
+    is_due(open.get(it.id)?.bill, costs.get(it.id), tally, minimum_of(it, records.rate_tables))
+  }
+}
+
+// A session that keeps its promise has no open invoice. Any other has one for its full cost, as
+// soon as there's something to pay.
+pub spec fn is_settled_whole(
+  open: Invoice?,
+  session: Session,
+  cost: Bill?,
+  published: Set<Name>,
+  day: Date,
+) -> Bool {
+  if not keeps_promise(session, published, day) and cost is some(bill) and bill.total > 0 {
+    open is some(invoice) and invoice.bill == bill
+  } else {
+    open is none
+  }
+}
+
+// Whatever the part and the minimum are, an invoice is never for a promise that was kept, for a
+// session that got no beam, or for more than the full cost. It's for just that if everything is
+// withheld, or if no dataset says when it was taken. Only a minimum can make it charge for the beam
+// time of published data.
+pub spec fn does_no_harm(
+  open: Invoice?,
+  session: Session,
+  cost: Bill?,
+  records: Records,
+  published: Set<Name>,
+  day: Date,
+) -> Bool {
+  is_deserved = not keeps_promise(session, published, day) and not is_wholly_lost(session, records)
+  is_untimed = session.datasets.all(it => it.taken is none)
+  is_whole = is_untimed or withholds_everything(session, records.faults, published, day)
+  unpublished = minutes_unpublished(session, records.faults, published, day)
+  (if open is some(it) {
+    is_deserved
+      and cost is some(full)
+      and 0 < it.bill.total <= full.total
+      and if it.bill.minimum_minutes is none {
+        it.bill.lines.all(line => line.work != :beam or line.charged_minutes <= unpublished)
+      }
+  }) and if is_whole { is_settled_whole(open, session, cost, published, day) }
+}
+
+// The document is for this session, has the day's date, and gives the true reason. `open` is the
+// invoice that the session had before.
+pub spec fn is_explained(
+  document: Document,
+  open: Invoice?,
+  session: Session,
+  published: Set<Name>,
+  day: Date,
+) -> Bool {
+  is_free = keeps_promise(session, published, day)
+  document.date() == day and match document {
+    :invoice(it) => it.bill.session == session.id
+      and not is_free
+      and names_breaches(it.withheld, session, published, day)
+    :refund(it) => open is some(invoice) and it.invoice == invoice.number and match it.reason {
+      :published => is_free and invoice.withheld.any(named => published.has(named.dataset))
+      :waived => is_free and invoice.withheld.all(named => not published.has(named.dataset))
+      :corrected => not is_free and not has_freed_minute(invoice.withheld, session, published, day)
+      :partly_published =>
+        not is_free and has_freed_minute(invoice.withheld, session, published, day)
+    }
+  }
+}
+
+pub spec fn is_assessment(
+  it: Assessment,
+  session: Session,
+  cost: Bill?,
+  open: Invoice?,
+  published: Set<Name>,
+  day: Date,
+) -> Bool {
+  it.session == session.id
+    and it.team == session.team
+    and it.full_cost == cost?.total
+    and (it.charge is not none) == has_ended(session.end, day)
+    and (if it.charge is some(charge) { charge == (open?.bill.total else 0) })
+    and names_breaches(it.withheld, session, published, day)
+    and match it.verdict {
+      :not_over => not has_ended(session.end, day)
+      :free => has_ended(session.end, day) and keeps_promise(session, published, day)
+      :chargeable => has_ended(session.end, day) and not keeps_promise(session, published, day)
+    }
+}
+
+// The ledger has nothing from a later day, and no open invoice for a session that the records lack.
+pub spec fn can_continue(ledger: Ledger, records: Records, day: Date) -> Bool {
+  (if ledger.documents.last() is some(last) { last.date() <= day })
+    and every id, _ in ledger.open_invoices { is_session(records, id) }
+}
+
+// The minutes of one booking that all of the open invoices charge for between them.
+pub spec fn minutes_invoiced(open: Map<Name, Invoice>, booking: Name) -> Int {
+  open.entry_list().sum(it => minutes_charged(it.value.bill.lines, booking))
+}
+
+pub spec fn are_invoiced_whole(open: Map<Name, Invoice>, sessions: [Name]) -> Bool {
+  every id in sessions { open.get(id) is some(invoice) and invoice.bill.part is none }
+}
