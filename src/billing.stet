@@ -21,8 +21,9 @@ import ./record_rules {
 }
 import ./records { Name, Records, Session, SharedTime }
 import ./settlement_rules {
-  are_all_settled, are_invoiced_whole, can_continue, does_no_harm, is_assessment, is_explained,
-  minutes_invoiced,
+  are_all_settled, are_invoiced_whole, can_continue, is_assessment, is_explained,
+  is_free_if_promise_kept, is_free_if_wholly_lost, is_whole_if_undivided, is_within_full_cost,
+  leaves_out_published_time, minutes_invoiced,
 }
 import ./statements { Assessment, Statement }
 import ./validation { Problem, validate }
@@ -84,7 +85,12 @@ pub fn settle(edit ledger: Ledger, records: Records, day: Date) -> Statement {
   claim if succeeds {
     every it in records.sessions {
       cost = full_costs(records, day).get(it.id)
-      does_no_harm(ledger.open_invoices.get(it.id), it, cost, records, out, day)
+      open = ledger.open_invoices.get(it.id)
+      is_free_if_promise_kept(open, it, out, day)
+        and is_free_if_wholly_lost(open, it, records)
+        and is_within_full_cost(open, cost)
+        and leaves_out_published_time(open, it, records, out, day)
+        and is_whole_if_undivided(open, it, cost, records, out, day)
     }
   }
 

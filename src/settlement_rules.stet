@@ -28,27 +28,44 @@ pub spec fn are_all_settled(
   }
 }
 
-// A session that keeps its promise has no open invoice. Any other has one for its full cost, as
-// soon as there's something to pay.
-pub spec fn is_settled_whole(
+// The next five rule out harm to a team or to the facility, whatever the part and the minimum are.
+// In each, `open` is the session's open invoice, and `cost` is its full cost if it's over.
+
+pub spec fn is_free_if_promise_kept(
   open: Invoice?,
   session: Session,
-  cost: Bill?,
   published: Set<Name>,
   day: Date,
 ) -> Bool {
-  if not keeps_promise(session, published, day) and cost is some(bill) and bill.total > 0 {
-    open is some(invoice) and invoice.bill == bill
-  } else {
-    open is none
+  if keeps_promise(session, published, day) { open is none }
+}
+
+pub spec fn is_free_if_wholly_lost(open: Invoice?, session: Session, records: Records) -> Bool {
+  if is_wholly_lost(session, records) { open is none }
+}
+
+pub spec fn is_within_full_cost(open: Invoice?, cost: Bill?) -> Bool {
+  if open is some(it) { cost is some(full) and 0 < it.bill.total <= full.total }
+}
+
+// Only a minimum can make an invoice charge for the beam time of published data.
+pub spec fn leaves_out_published_time(
+  open: Invoice?,
+  session: Session,
+  records: Records,
+  published: Set<Name>,
+  day: Date,
+) -> Bool {
+  unpublished = minutes_unpublished(session, records.faults, published, day)
+  if open is some(it) and it.bill.minimum_minutes is none {
+    it.bill.lines.all(line => line.work != :beam or line.charged_minutes <= unpublished)
   }
 }
 
-// Whatever the part and the minimum are, an invoice is never for a promise that was kept, for a
-// session that got no beam, or for more than the full cost. It's for just that if everything is
-// withheld, or if no dataset says when it was taken. Only a minimum can make it charge for the beam
-// time of published data.
-pub spec fn does_no_harm(
+// This is only about a session that withholds everything, or in which no dataset says when it was
+// taken. If it has broken its promise and there's something to pay, it's invoiced for its full
+// cost, and otherwise for nothing.
+pub spec fn is_whole_if_undivided(
   open: Invoice?,
   session: Session,
   cost: Bill?,
@@ -56,18 +73,14 @@ pub spec fn does_no_harm(
   published: Set<Name>,
   day: Date,
 ) -> Bool {
-  is_deserved = not keeps_promise(session, published, day) and not is_wholly_lost(session, records)
   is_untimed = session.datasets.all(it => it.taken is none)
-  is_whole = is_untimed or withholds_everything(session, records.faults, published, day)
-  unpublished = minutes_unpublished(session, records.faults, published, day)
-  (if open is some(it) {
-    is_deserved
-      and cost is some(full)
-      and 0 < it.bill.total <= full.total
-      and if it.bill.minimum_minutes is none {
-        it.bill.lines.all(line => line.work != :beam or line.charged_minutes <= unpublished)
-      }
-  }) and if is_whole { is_settled_whole(open, session, cost, published, day) }
+  if is_untimed or withholds_everything(session, records.faults, published, day) {
+    if not keeps_promise(session, published, day) and cost is some(bill) and bill.total > 0 {
+      open is some(invoice) and invoice.bill == bill
+    } else {
+      open is none
+    }
+  }
 }
 
 // The document is for this session, has the day's date, and gives the true reason. `open` is the

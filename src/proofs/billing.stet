@@ -59,7 +59,11 @@ proof fn settled_invoice_is_sound(
   require is_due(open?.bill, cost, tally, minimum), has_stretches_inside(session)
   require if cost is some(full) { is_bill_for(full, session, records, day) }
 
-  claim does_no_harm(open, session, cost, records, published, day)
+  claim is_free_if_promise_kept(open, session, published, day)
+  claim is_free_if_wholly_lost(open, session, records)
+  claim is_within_full_cost(open, cost)
+  claim leaves_out_published_time(open, session, records, published, day)
+  claim is_whole_if_undivided(open, session, cost, records, published, day)
   claim if open is some(invoice) {
     has_beam(cost)
       and cost is some(full)
@@ -112,19 +116,24 @@ proof fn settled_invoices_are_sound(
   }
 
   claim every it in records.sessions {
-    does_no_harm(open.get(it.id), it, costs.get(it.id), records, published, day)
+    is_free_if_promise_kept(open.get(it.id), it, published, day)
+      and is_free_if_wholly_lost(open.get(it.id), it, records)
+      and is_within_full_cost(open.get(it.id), costs.get(it.id))
+      and leaves_out_published_time(open.get(it.id), it, records, published, day)
+      and is_whole_if_undivided(open.get(it.id), it, costs.get(it.id), records, published, day)
+  } by {
+    settled_invoice_is_sound(open.get(it.id), costs.get(it.id), it, records, published, day)
   }
 
   claim are_invoices_from(open, costs, records, day)
   claim every id, _ in open { has_beam(costs.get(id)) }
 
   prove every it in records.sessions {
-    does_no_harm(open.get(it.id), it, costs.get(it.id), records, published, day)
-      and if open.get(it.id) is some(invoice) {
-        has_beam(costs.get(it.id))
-          and costs.get(it.id) is some(full)
-          and is_within(invoice.bill, full)
-      }
+    if open.get(it.id) is some(invoice) {
+      has_beam(costs.get(it.id))
+        and costs.get(it.id) is some(full)
+        and is_within(invoice.bill, full)
+    }
   } by {
     settled_invoice_is_sound(open.get(it.id), costs.get(it.id), it, records, published, day)
   }
