@@ -5,8 +5,8 @@ part proofs/billing
 import time { Date }
 import ./beamlines { beamlines_in }
 import ./bill_rules {
-  can_be_costed, has_beam, has_ended, has_sound_lines, is_bill_for, is_wholly_lost, minutes_between,
-  minutes_charged, minutes_lost, minutes_on, minutes_to_share,
+  has_beam, has_sound_lines, is_bill_for, minutes_between, minutes_charged, minutes_lost,
+  minutes_on,
 }
 import ./bills { Bill }
 import ./charge_rules { is_due, is_part_of, minimum_of, tally_of }
@@ -21,9 +21,10 @@ import ./record_rules {
 }
 import ./records { Name, Records, Session, SharedTime }
 import ./settlement_rules {
-  are_all_settled, are_invoiced_whole, can_continue, is_assessment, is_explained,
-  is_free_if_promise_kept, is_free_if_wholly_lost, is_whole_if_undivided, is_within_full_cost,
-  leaves_out_published_time, minutes_invoiced,
+  are_all_due, are_all_settled, are_assessments, are_explained, are_invoiced_whole, can_be_settled,
+  can_continue, invoices_no_minute_twice, is_explained, is_free_if_promise_kept,
+  is_free_if_wholly_lost, is_whole_if_undivided, is_within_full_cost, leaves_out_published_time,
+  minutes_invoiced, misses_no_shared_minute, shows_no_cost_if_wholly_lost,
 }
 import ./statements { Assessment, Statement }
 import ./validation { Problem, validate }
@@ -42,126 +43,66 @@ pub LedgerMismatch is Shown {
 // Adds the invoices and refunds that are due on `day` to the ledger. To see them without issuing
 // them, pass a copy of it.
 pub fn settle(edit ledger: Ledger, records: Records, day: Date) -> Statement {
-  spec out = published_by(records.publications, day)
+  spec published_ids = published_by(records.publications, day)
   spec was_open = (old ledger).open_invoices
 
+  // When a run is refused. Rates for a beamline with no bookings and a fault of more than a year
+  // are claimed by themselves too, so that a slip in `is_consistent` can't let them through.
   claim (fails Problem) == not is_consistent(records)
   claim (fails LedgerMismatch)
     == (is_consistent(records) and not can_continue(old ledger, records, day))
+  claim if can_be_settled(old ledger, records, day) { succeeds }
+  claim if records.rate_tables.any(rates => not is_booked(records, rates.beamline)) { fails }
+  claim if not are_within_a_year(records.faults) { fails }
 
-  // There's no other reason to refuse.
-  claim if is_consistent(records)
-      and can_continue(old ledger, records, day)
-      and can_be_costed(records, day) {
-    succeeds
-  }
-
-  // Nothing is issued from records that have rates for a beamline with no bookings.
-  claim if records.rate_tables.any(rates => not is_booked(records, rates.beamline)) {
-    fails and identical(ledger, old ledger)
-  }
-
-  // Nor from records with a fault of more than a year, on any day.
-  claim if not are_within_a_year(records.faults) { fails and identical(ledger, old ledger) }
-
+  // What a run does to the ledger.
   claim if fails { identical(ledger, old ledger) }
   claim if succeeds { ledger.documents == old ledger.documents + result.issued }
   claim if succeeds {
-    are_all_settled(
-      ledger.open_invoices,
-      records.sessions,
-      records,
-      full_costs(records, day),
-      out,
-      day,
-    )
+    are_explained(result.issued, was_open, records, published_ids, day)
   }
 
-  claim if succeeds
-      and are_all_settled(was_open, records.sessions, records, full_costs(records, day), out, day) {
-    result.issued.is_empty()
+  // What's due is invoiced, nothing else is, and nothing is issued if that was already so.
+  claim if succeeds {
+    open = ledger.open_invoices
+    are_all_settled(open, records.sessions, records, full_costs(records, day), published_ids, day)
   }
 
   claim if succeeds {
+    are_all_due(ledger.open_invoices, records, full_costs(records, day), published_ids, day)
+  }
+
+  claim if succeeds and not result.issued.is_empty() {
+    full = full_costs(records, day)
+    not are_all_settled(was_open, records.sessions, records, full, published_ids, day)
+  }
+
+  // The limits on each session's invoice.
+  claim if succeeds {
     every it in records.sessions {
-      cost = full_costs(records, day).get(it.id)
       open = ledger.open_invoices.get(it.id)
-      is_free_if_promise_kept(open, it, out, day)
+      cost = full_costs(records, day).get(it.id)
+      is_free_if_promise_kept(open, it, published_ids, day)
         and is_free_if_wholly_lost(open, it, records)
         and is_within_full_cost(open, cost)
-        and leaves_out_published_time(open, it, records, out, day)
-        and is_whole_if_undivided(open, it, cost, records, out, day)
+        and leaves_out_published_time(open, it, records, published_ids, day)
+        and is_whole_if_undivided(open, it, cost, records, published_ids, day)
     }
   }
 
-  // Every open invoice has the right part of the right full cost, for a session that's over and has
-  // broken its promise.
+  // How the minutes on all of the invoices add up.
+  claim if succeeds { invoices_no_minute_twice(ledger.open_invoices, records) }
+  claim if succeeds { misses_no_shared_minute(ledger.open_invoices, records, day) }
+
+  // What the statement says.
   claim if succeeds {
-    every id, invoice in ledger.open_invoices {
-      any session in records.sessions {
-        session.id == id
-          and has_ended(session.end, day)
-          and not keeps_promise(session, out, day)
-          and full_costs(records, day).get(id) is some(full)
-          and is_bill_for(full, session, records, day)
-          and is_part_of(
-            invoice.bill,
-            full,
-            tally_of(session, records.faults, out, day),
-            minimum_of(session, records.rate_tables),
-          )
-      }
-    }
+    are_approaching(result.deadlines, records.sessions, published_ids, day)
   }
 
-  // A session that got no beam because of the facility's faults has no open invoice and no cost.
+  claim if succeeds { shows_no_cost_if_wholly_lost(result.sessions, records, day) }
   claim if succeeds {
-    every i, it in records.sessions {
-      if is_wholly_lost(it, records) {
-        not ledger.open_invoices.has(it.id)
-          and if has_ended(it.end, day) { result.sessions[i].full_cost == 0 }
-      }
-    }
-  }
-
-  // No booking is invoiced for more minutes than it had, less those that faults took.
-  claim if succeeds {
-    every it in records.sessions {
-      minutes_invoiced(ledger.open_invoices, it.id)
-        <= minutes_between(it.start, it.end) - minutes_lost(records, it.beamline, it.start, it.end)
-    }
-  }
-
-  claim if succeeds {
-    every it in records.shared_time {
-      minutes_invoiced(ledger.open_invoices, it.id) <= minutes_to_share(records, it)
-    }
-  }
-
-  // No minute of shared time goes missing when all of its sessions are invoiced for the whole.
-  claim if succeeds {
-    every it in records.shared_time {
-      if has_ended(it.end, day) and are_invoiced_whole(ledger.open_invoices, it.sessions) {
-        minutes_invoiced(ledger.open_invoices, it.id) == minutes_to_share(records, it)
-      }
-    }
-  }
-
-  claim if succeeds {
-    every document in result.issued {
-      any it in records.sessions { is_explained(document, was_open.get(it.id), it, out, day) }
-    }
-  }
-
-  claim if succeeds {
-    are_approaching(result.deadlines, records.sessions, out, day)
-  }
-
-  claim if succeeds {
-    result.sessions.size == records.sessions.size and every i, it in records.sessions {
-      cost = full_costs(records, day).get(it.id)
-      is_assessment(result.sessions[i], it, cost, ledger.open_invoices.get(it.id), out, day)
-    }
+    open = ledger.open_invoices
+    are_assessments(result.sessions, open, records, full_costs(records, day), published_ids, day)
   }
 
   validate(records)
@@ -186,12 +127,7 @@ pub fn settle(edit ledger: Ledger, records: Records, day: Date) -> Statement {
     }
 
     invariant ledger.documents.size >= first_new
-    invariant every document in ledger.documents[first_new..] {
-      any it in records.sessions {
-        is_explained(document, was_open.get(it.id), it, published, day)
-      }
-    }
-
+    invariant are_explained(ledger.documents[first_new..], was_open, records, published, day)
     invariant if are_all_settled(was_open, records.sessions, records, costs, published, day) {
       identical(ledger, old ledger)
     }
