@@ -13,6 +13,8 @@ pub data Line {
   amount: Amount,
 }
 
+// A Bill's JSON covers its lines without this. It lets a line be read by itself, which is how
+// saved_ledger.stet finds the wrong one in a ledger that can't be read whole.
 pub Line is Json
 
 // How many of the minutes in which required data was taken are withheld, if that's not all of them.

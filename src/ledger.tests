@@ -150,6 +150,18 @@ test "a figure that no line could have, or whose price is too large to count, is
   expect verdict(saved([:invoice(invoice(1))]).replace(was, now)) == wrong_line_in(1)
 }
 
+// The figures are taken from what's written, so this covers any that's added to a line later.
+test "any number on a line is one of its figures" {
+  line = json.parse(json.encode(bill("ada", 600).lines[0])).root().tree()
+  figures = line.root().entries().filter(it => it.value.tree() is :number(_)).map(it => "{it.name}")
+  expect figures.size >= 5
+
+  source = saved([:invoice(invoice(1))])
+  for figure in figures {
+    expect verdict(source.replace("\"{figure}\":", "\"{figure}\":-1")) == wrong_line_in(1)
+  }
+}
+
 test "a ledger that's damaged in another way isn't blamed on a line's figures" {
   (was, now) = each((`"total":600.00`, `"total":601.00`), (`"beam"`, `"bream"`), ("}]}", ""))
   expect Ledger.from_json(saved([:invoice(invoice(1))]).replace(was, now)) fails json.Error { .. }

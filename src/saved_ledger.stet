@@ -26,20 +26,15 @@ pub fn Ledger.to_json(self) -> Text {
   json.pretty(json.encode(SavedLedger { documents: @documents })) + "\n"
 }
 
+// A wrong line is named whatever else has been edited, so the lines are checked before all else.
 pub fn Ledger.from_json(source: [u8]) -> Ledger fails json.Error | Inconsistent | WrongLine {
   saved = json.decode_saved<SavedLedger>(source) catch e {
     // Editing just a line's amount also spoils its bill's total, so the reader stops at that.
-    if find_wrong_line(source) is some(wrong) { fail wrong }
+    check_lines(outlines_in(source))
     fail e
   }
 
-  // All of the lines come first, so that a wrong one is named whatever else has been edited.
-  for document in saved.documents {
-    if not document.bill().lines.all(line => figures_agree(line)) {
-      fail WrongLine { number: document.number() }
-    }
-  }
-
+  check_lines(saved.documents)
   var ledger = Ledger.new()
   for document in saved.documents {
     if not ledger.accepts(document) { fail Inconsistent { position: ledger.next_number() } }
@@ -49,6 +44,18 @@ pub fn Ledger.from_json(source: [u8]) -> Ledger fails json.Error | Inconsistent 
   ledger
 }
 
+// A saved document, whether it was read whole or just in outline.
+trait SavedDocument {
+  saved_number(self) -> Int
+  has_wrong_line(self) -> Bool
+}
+
+fn check_lines<T: SavedDocument>(documents: [T]) fails WrongLine {
+  if documents.first_where(it => it.has_wrong_line()) is some(wrong) {
+    fail WrongLine { number: wrong.saved_number() }
+  }
+}
+
 fn figures_agree(line: Line) -> Bool {
   claim result == is_sound_line(line)
 
@@ -56,22 +63,36 @@ fn figures_agree(line: Line) -> Bool {
     and price(line.charged_minutes, line.hourly_rate) == line.amount
 }
 
-// Just enough of a saved ledger to find its lines.
-data Outline { documents: List<DocumentOutline> }
-data DocumentOutline { number: Int, bill: BillOutline }
+Document is SavedDocument {
+  fn saved_number(self) -> Int { @number() }
+  fn has_wrong_line(self) -> Bool { not @bill().lines.all(line => figures_agree(line)) }
+}
+
+// Just enough of a ledger that can't be read whole to find its lines. Each is left as text, so that
+// one that can't be read doesn't hide the others.
+data LedgerOutline { documents: List<Outline> }
+data Outline { number: Int, bill: BillOutline }
 data BillOutline { lines: List<json.RawJson> }
 
-Outline is Json
+LedgerOutline is Json
 
-// Looks in a ledger that can't be read whole. A figure that no line could have, such as a negative
-// amount or part of a cent, is wrong too.
-fn find_wrong_line(source: [u8]) -> WrongLine? {
-  figures = ["booked_minutes", "lost_minutes", "charged_minutes", "hourly_rate", "amount"]
-  outline = json.decode<Outline>(source) catch _ { return none }
-  wrong = try outline.documents.first_where(document => document.bill.lines.any(saved => {
-    line = saved.decode<Line>() catch e { return figures.has(e.path) }
-    not figures_agree(line)
-  }))
+// A ledger that's too damaged to have even an outline has no line to blame.
+fn outlines_in(source: [u8]) -> List<Outline> {
+  ledger = json.decode<LedgerOutline>(source) catch _ { return [] }
+  ledger.documents
+}
 
-  WrongLine { number: wrong.number }
+// The fields of a Line that hold numbers.
+type Figure = booked_minutes | lost_minutes | charged_minutes | hourly_rate | amount
+
+Outline is SavedDocument {
+  fn saved_number(self) -> Int { @number }
+
+  // A figure that no line could have, such as a negative amount or part of a cent, is wrong too.
+  fn has_wrong_line(self) -> Bool {
+    @bill.lines.any(text => {
+      line = text.decode<Line>() catch e { return Figure.from_name(e.path) is not none }
+      not figures_agree(line)
+    })
+  }
 }
