@@ -27,13 +27,13 @@ pub spec fn is_dataset_lost(dataset: Dataset, session: Session, faults: [Fault])
   }
 }
 
-pub spec fn is_held_back(dataset: Dataset, published: Set<Name>, day: Date) -> Bool {
+pub spec fn is_dataset_withheld(dataset: Dataset, published: Set<Name>, day: Date) -> Bool {
   is_breach(:kept_private, dataset, published, day)
     or is_breach(:deadline_missed, dataset, published, day)
 }
 
 // The dataset says when it was taken, and has been published.
-spec fn is_timed_and_out(dataset: Dataset, published: Set<Name>) -> Bool {
+spec fn is_published_with_times(dataset: Dataset, published: Set<Name>) -> Bool {
   dataset.taken is not none and published.has(dataset.id)
 }
 
@@ -47,16 +47,16 @@ pub spec fn withholds_everything(
 ) -> Bool {
   session.datasets.any(it => it.is_required) and every it in session.datasets {
     if it.is_required {
-      is_held_back(it, published, day) and not is_dataset_lost(it, session, faults)
+      is_dataset_withheld(it, published, day) and not is_dataset_lost(it, session, faults)
     } else {
-      not is_timed_and_out(it, published)
+      not is_published_with_times(it, published)
     }
   }
 }
 
 pub spec fn is_taken_minute(minute: Int, session: Session, published: Set<Name>) -> Bool {
   any it in session.datasets {
-    (it.is_required or is_timed_and_out(it, published)) and was_taken_in(minute, it, session)
+    (it.is_required or is_published_with_times(it, published)) and was_taken_in(minute, it, session)
   }
 }
 
@@ -68,7 +68,7 @@ pub spec fn is_withheld_minute(
   day: Date,
 ) -> Bool {
   any it in session.datasets {
-    is_held_back(it, published, day)
+    is_dataset_withheld(it, published, day)
       and not is_dataset_lost(it, session, faults)
       and was_taken_in(minute, it, session)
   }
@@ -203,7 +203,7 @@ pub spec fn has_freed_minute(
   any dataset in session.datasets {
     named.any(it => it.dataset == dataset.id) and published.has(dataset.id) and any minute: Int {
       was_taken_in(minute, dataset, session) and not any it in session.datasets {
-        is_held_back(it, published, day) and was_taken_in(minute, it, session)
+        is_dataset_withheld(it, published, day) and was_taken_in(minute, it, session)
       }
     }
   }

@@ -5,13 +5,13 @@ fn listed_on(date: Str) -> List<Text> {
   datasets: List<Dataset> = [
     Dataset { ..dataset("far"), deadline: day("2027-09-01") },
     dataset("near"),
-    dataset("out"),
+    dataset("published"),
     Dataset { ..dataset("optional"), is_required: false },
     Dataset { ..dataset("private"), kept_private_on: day("2026-04-01") },
   ]
 
   var published = Set<Name>()
-  published.add("out")
+  published.add("published")
   approaching([Session { ..session("a", "ada", "09:00", "10:00"), datasets }], published, day(date))
     .map(deadline => "{deadline.dataset} {deadline.days_left}")
 }

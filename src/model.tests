@@ -8,12 +8,12 @@ import ./promises { Withheld }
 import ./records { Dataset, Money, RateTable, Records, Session, SharedTime, Work }
 import ./statements { Assessment, Statement }
 
-fn is_out(world: Records, dataset: Str, today: Date) -> Bool {
+fn is_published(world: Records, dataset: Str, today: Date) -> Bool {
   world.publications.any(it => it.published_on <= today and it.datasets.any(id => id == dataset))
 }
 
 fn owed(world: Records, session: Session, today: Date) -> List<Dataset> {
-  session.datasets.filter(it => it.is_required and not is_out(world, it.id, today))
+  session.datasets.filter(it => it.is_required and not is_published(world, it.id, today))
 }
 
 fn is_private(dataset: Dataset, today: Date) -> Bool {
@@ -162,7 +162,7 @@ fn bill_due(world: Records, session: Session, today: Date) -> Bill? {
   counted =
     session.datasets.filter(it => named.has(it.id) and not is_dataset_lost(world, session, it))
   as_required = session.datasets.filter(it => {
-    it.is_required or (is_out(world, it.id, today) and it.taken is not none)
+    it.is_required or (is_published(world, it.id, today) and it.taken is not none)
   })
 
   var taken = 0, kept = 0, kept_left = 0, spare_left = 0
@@ -198,15 +198,15 @@ fn bill_due(world: Records, session: Session, today: Date) -> Bill? {
     else panic("the model's bills are small")
 }
 
-fn is_partly_out(world: Records, session: Session, invoice: Invoice, today: Date) -> Bool {
+fn is_partly_published(world: Records, session: Session, invoice: Invoice, today: Date) -> Bool {
   named = withheld(world, session, today).map(it => it.dataset)
   still_withheld = session.datasets.filter(it => named.has(it.id))
-  now_out = session.datasets.filter(it => {
-    invoice.withheld.any(each => each.dataset == it.id) and is_out(world, it.id, today)
+  now_published = session.datasets.filter(it => {
+    invoice.withheld.any(each => each.dataset == it.id) and is_published(world, it.id, today)
   })
 
   minutes_of(session).any(now => {
-    now_out.any(it => is_shot(it, now)) and not still_withheld.any(it => is_shot(it, now))
+    now_published.any(it => is_shot(it, now)) and not still_withheld.any(it => is_shot(it, now))
   })
 }
 
@@ -241,8 +241,8 @@ fn Model.settle_session(edit self, world: Records, session: Session, today: Date
 
   if @unrefunded(session) is some(it) and due != it.bill {
     reason: RefundReason = if not is_free {
-      if is_partly_out(world, session, it, today) { :partly_published } else { :corrected }
-    } else if it.withheld.any(named => is_out(world, named.dataset, today)) {
+      if is_partly_published(world, session, it, today) { :partly_published } else { :corrected }
+    } else if it.withheld.any(named => is_published(world, named.dataset, today)) {
       :published
     } else {
       :waived

@@ -90,7 +90,7 @@ pub fn withheld_datasets(session: Session, published: Set<Name>, day: Date) -> L
 }
 
 // Publishing more never makes a free session chargeable.
-pub proof fn publishing_never_costs(
+pub proof fn publishing_keeps_a_session_free(
   session: Session,
   before: Set<Name>,
   after: Set<Name>,

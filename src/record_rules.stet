@@ -46,7 +46,8 @@ pub spec fn has_stretches_inside(session: Session) -> Bool {
   }
 }
 
-pub spec fn is_taken_by(day: Date, dataset: Name, sessions: [Session]) -> Bool {
+// A session has the dataset, and the day isn't too early for that session.
+pub spec fn can_be_published_on(day: Date, dataset: Name, sessions: [Session]) -> Bool {
   any session in sessions {
     session.datasets.any(it => it.id == dataset) and can_follow(day, session)
   }
@@ -56,7 +57,7 @@ pub spec fn has_sound_publications(records: Records) -> Bool {
   records.publications.all_distinct(publication => publication.id)
     and every publication in records.publications {
       every id in publication.datasets {
-        is_taken_by(publication.published_on, id, records.sessions)
+        can_be_published_on(publication.published_on, id, records.sessions)
       }
     }
 }

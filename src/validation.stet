@@ -2,9 +2,9 @@
 import time { Date }
 import ./periods { Period }
 import ./record_rules {
-  are_within_a_year, datasets_in, has_no_overlap, has_sound_beamlines, has_sound_datasets,
-  has_sound_publications, has_stretches_inside, has_unique_booking_ids, is_consistent, is_taken_by,
-  lists_sessions_once,
+  are_within_a_year, can_be_published_on, datasets_in, has_no_overlap, has_sound_beamlines,
+  has_sound_datasets, has_sound_publications, has_stretches_inside, has_unique_booking_ids,
+  is_consistent, lists_sessions_once,
 }
 import ./records { Dataset, Fault, Name, Records, Session }
 
@@ -84,26 +84,26 @@ fn validate_shared_time(records: Records) fails Problem {
 fn validate_datasets(records: Records) fails Problem {
   claim succeeds == (has_sound_datasets(records.sessions) and has_sound_publications(records))
 
-  taken_at = times_taken(records.sessions)
+  starts = session_starts(records.sessions)
   if first_repeat(records.publications.map(publication => publication.id)) is some(id) {
     fail :repeated_publication(id)
   }
 
   for publication in records.publications {
     for id in publication.datasets {
-      start = taken_at.get(id) else fail :unknown_dataset(publication.id, id)
-      if is_over_by(publication.published_on, start) {
+      start = starts.get(id) else fail :unknown_dataset(publication.id, id)
+      if is_before_session(publication.published_on, start) {
         fail :published_too_early(publication.id, id)
       }
 
       // This step keeps the proof quick.
-      prove is_taken_by(publication.published_on, id, records.sessions)
+      prove can_be_published_on(publication.published_on, id, records.sessions)
     }
   }
 }
 
 // Returns the start of each dataset's session.
-fn times_taken(sessions: [Session]) -> Map<Name, Moment> fails Problem {
+fn session_starts(sessions: [Session]) -> Map<Name, Moment> fails Problem {
   claim succeeds == has_sound_datasets(sessions)
   claim if succeeds {
     every session in sessions {
@@ -115,32 +115,34 @@ fn times_taken(sessions: [Session]) -> Map<Name, Moment> fails Problem {
     every id, _ in result { sessions.any(it => it.datasets.any(each => each.id == id)) }
   }
 
-  var taken_at = Map<Name, Moment>()
+  var starts = Map<Name, Moment>()
   spec var seen = List<Dataset>()
   for at, session in sessions {
-    invariant every id: Name { taken_at.has(id) == seen.any(it => it.id == id) }
+    invariant every id: Name { starts.has(id) == seen.any(it => it.id == id) }
 
     for i, dataset in session.datasets {
       invariant seen == datasets_in(sessions[..at]) + session.datasets[..i]
       invariant seen.all_distinct(it => it.id)
       invariant every done in sessions[..at] {
-        done.datasets.all(it => taken_at.get(it.id) == done.start)
+        done.datasets.all(it => starts.get(it.id) == done.start)
       }
 
-      invariant session.datasets[..i].all(it => taken_at.get(it.id) == session.start)
+      invariant session.datasets[..i].all(it => starts.get(it.id) == session.start)
 
       spec seen += [dataset]
-      if taken_at.has(dataset.id) { fail :repeated_dataset(dataset.id) }
-      if is_over_by(dataset.deadline, session.start) { fail :deadline_too_early(dataset.id) }
-      taken_at[dataset.id] = session.start
+      if starts.has(dataset.id) { fail :repeated_dataset(dataset.id) }
+      if is_before_session(dataset.deadline, session.start) { fail :deadline_too_early(dataset.id) }
+      starts[dataset.id] = session.start
     }
   }
 
-  taken_at
+  starts
 }
 
 // A date has no time zone, so this allows it a day more than UTC would.
-fn is_over_by(day: Date, moment: Moment) -> Bool { time.days_between(day, time.date(moment)) > 1 }
+fn is_before_session(day: Date, start: Moment) -> Bool {
+  time.days_between(day, time.date(start)) > 1
+}
 
 fn validate_stretches(sessions: [Session]) fails Problem {
   claim succeeds == sessions.all(session => has_stretches_inside(session))
