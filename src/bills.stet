@@ -17,7 +17,8 @@ pub data Line {
 // saved_ledger.stet finds the wrong one in a ledger that can't be read whole.
 pub Line is Json
 
-// How many of the minutes in which required data was taken are withheld, if that's not all of them.
+// How many of a session's taken minutes are withheld, if that's not all of them. A minute is taken
+// if it was used for required data, or for published data that says when it was taken.
 pub data Part { withheld_minutes: Size, taken_minutes: Size }
   where 0 < withheld_minutes < taken_minutes
 

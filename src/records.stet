@@ -52,7 +52,9 @@ pub data RateTable {
   beam: Amount,
   setup: Amount,
   calibration: Amount,
-  minimum_minutes: Minutes? = none,  // The least beam time that a session is charged for, if any.
+  // A session with withheld minutes pays for at least this much beam time, or for all of its
+  // minutes that weren't lost if those are fewer.
+  minimum_minutes: Minutes? = none,
 }
 
 pub data Session {
@@ -109,7 +111,8 @@ internal fn Stretch.period(self) -> Period { Period.covering(@start, @end) }
 internal fn SharedTime.period(self) -> Period { Period.covering(@start, @end) }
 internal fn Fault.period(self) -> Period { Period.covering(@start, @end) }
 
-// Unknown fields are refused, since a misspelled "faults" would charge for lost time.
+// Unknown fields are refused, since a misspelled optional one would be taken as left out. With
+// "takne" for "taken", a team would pay for its whole session.
 pub fn Records.from_json(source: [u8]) -> Records fails json.Error {
   json.decode_strict<Records>(source)
 }
