@@ -133,7 +133,7 @@ pub fn settle(edit ledger: Ledger, records: Records, day: Date) -> Statement {
     }
 
     due = if costs.get(session.id) is some(full) {
-      bill_due(records, full, session, beamlines[session.beamline], published, day)
+      bill_due(proof_only(records), full, session, beamlines[session.beamline], published, day)
     } else {
       none
     }

@@ -15,9 +15,16 @@ import ./promises { Withheld, is_withheld }
 import ./rates { is_history_of, price }
 import ./records { Dataset, Fault, Minutes, Name, Records, Session }
 
-// `full` is the session's full cost. Returns none if there's nothing to pay.
+// How much of a session is withheld.
+type Portion = nothing | whole | partial(PartialMinutes)
+
+// `withheld_left` and `spare_left` are the session's minutes of each kind that weren't lost.
+data PartialMinutes { part: Part, withheld_left: Size, spare_left: Size }
+
+// `full` is the session's full cost. Returns none if there's nothing to pay. The code works from
+// `beamline`, and `records` is only there for the claims to be stated and proved.
 pub fn bill_due(
-  records: Records,
+  records: ProofOnly<Records>,
   full: Bill,
   session: Session,
   beamline: Beamline,
@@ -35,52 +42,82 @@ pub fn bill_due(
 
   proof tally_fits(full, session, records, published, day)
   proof due_is_within_full(full, tally, minimum)
-  booked = session.period()
-  outages = beamline.outages
-  withheld = minutes_of(session, it => {
-    is_withheld(it, published, day) and not is_covered(it, session, outages)
-  })
 
-  // Other data counts once it's published, or its minutes would be spare and be charged in part.
-  taken =
-    minutes_of(session, it => it.is_required or (it.taken is not none and published.has(it.id)))
-  proof counts_give_the_tally(session, records.faults, published, day, withheld, taken, outages)
-
-  withheld_minutes = booked.minutes_in(withheld)
-  taken_minutes = booked.minutes_in(taken)
-  if withheld_minutes == 0 or full.total == 0 { return none }
-  if withheld_minutes == taken_minutes { return full }
-
-  withheld_left = booked.minutes_in_either(withheld, outages) - booked.minutes_in(outages)
-  spare_left = booked.minutes() - booked.minutes_in_either(taken, outages)
-  rates = beamline.rates.in_force(session.start) else panic("a session with a full cost has rates")
-  prove (rates.minimum_minutes else 0) == minimum
-  part = Part { withheld_minutes, taken_minutes }
-  bill = part_of_bill(full, part, withheld_left, spare_left, rates.minimum_minutes else 0)
-  proof part_totals_what_is_due(bill, full, tally, minimum)
-  if bill.total > 0 { bill } else { none }
+  if full.total == 0 { return none }
+  match portion_withheld(proof_only(records.faults), session, beamline.outages, published, day) {
+    :nothing => none
+    :whole => full
+    :partial(minutes) => {
+      bill = part_of_bill(full, minutes, minimum_for(session, beamline))
+      proof part_totals_what_is_due(bill, full, tally, minimum)
+      if bill.total > 0 { bill } else { none }
+    }
+  }
 }
 
-// `withheld_left` and `spare_left` are the session's minutes of each kind that weren't lost.
-fn part_of_bill(
-  full: Bill,
-  part: Part,
-  withheld_left: Size,
-  spare_left: Size,
-  minimum: Minutes,
-) -> Bill {
+fn portion_withheld(
+  faults: ProofOnly<List<Fault>>,
+  session: Session,
+  outages: MinuteSet,
+  published: Set<Name>,
+  day: Date,
+) -> Portion {
+  proved require are_outages_on(outages, faults, session.beamline)
+
+  spec tally = tally_of(session, faults, published, day)
+  claim match result {
+    :nothing => tally.withheld == 0
+    :whole => tally.withheld == tally.taken > 0
+    :partial(minutes) => tally == as_tally(minutes)
+  }
+
+  withheld = minutes_of(session, it => counts_as_withheld(it, session, outages, published, day))
+  taken = minutes_of(session, it => counts_as_taken(it, published))
+  proof counts_give_the_tally(session, faults, published, day, withheld, taken, outages)
+
+  booked = session.period()
+  withheld_minutes = booked.minutes_in(withheld)
+  taken_minutes = booked.minutes_in(taken)
+  if withheld_minutes == 0 { return :nothing }
+  if withheld_minutes == taken_minutes { return :whole }
+
+  :partial(PartialMinutes {
+    part: Part { withheld_minutes, taken_minutes },
+    withheld_left: booked.minutes_in_either(withheld, outages) - booked.minutes_in(outages),
+    spare_left: booked.minutes() - booked.minutes_in_either(taken, outages),
+  })
+}
+
+// A dataset that's wholly lost adds no withheld minutes.
+fn counts_as_withheld(
+  dataset: Dataset,
+  session: Session,
+  outages: MinuteSet,
+  published: Set<Name>,
+  day: Date,
+) -> Bool {
+  is_withheld(dataset, published, day) and not is_covered(dataset, session, outages)
+}
+
+// Data that isn't required counts once it's published, if it says when it was taken. Its minutes
+// would otherwise be spare, and be charged in part.
+fn counts_as_taken(dataset: Dataset, published: Set<Name>) -> Bool {
+  dataset.is_required or (dataset.taken is not none and published.has(dataset.id))
+}
+
+// Returns the minimum of the table that prices the session's beam time, or zero if that has none.
+fn minimum_for(session: Session, beamline: Beamline) -> Minutes {
+  rates = beamline.rates.in_force(session.start) else panic("a session with a full cost has rates")
+  rates.minimum_minutes else 0
+}
+
+fn part_of_bill(full: Bill, minutes: PartialMinutes, minimum: Minutes) -> Bill {
   proved require full.lines.size > 0,
     every i, line in full.lines { (line.work == :beam) == (i == 0) }
 
-  spec tally = Tally {
-    taken: part.taken_minutes,
-    withheld: part.withheld_minutes,
-    withheld_left,
-    spare_left,
-  }
+  claim is_part_of(result, full, as_tally(minutes), minimum)
 
-  claim is_part_of(result, full, tally, minimum)
-
+  PartialMinutes { part, withheld_left, spare_left } = minutes
   beam_minutes = withheld_left + part_of(spare_left, part)
 
   // Not even a minimum charges for minutes that were lost, or that the session never booked.

@@ -9,7 +9,8 @@ fn due_from(records: Records) -> Text {
   today = day("2026-04-01")
   full = full_costs(records, today)["a"]
   north = beamlines_in(records)["north"]
-  bill = bill_due(records, full, records.sessions[0], north, Set(), today) else return "nothing"
+  bill = bill_due(proof_only(records), full, records.sessions[0], north, Set(), today)
+    else return "nothing"
   lines = bill.lines.map(line => "{line.booking} {line.charged_minutes} {line.amount}")
   part = bill.part.map(it => "{it.withheld_minutes}/{it.taken_minutes}") else "whole"
   "{part}: " + lines.join(", ") + (bill.minimum_minutes.map(it => ", minimum {it}") else "")

@@ -1,6 +1,15 @@
 // Why counting the sets of minutes, alone and with the outages, gives a session's tally.
 part of charges
 
+spec fn as_tally(minutes: PartialMinutes) -> Tally {
+  Tally {
+    taken: minutes.part.taken_minutes,
+    withheld: minutes.part.withheld_minutes,
+    withheld_left: minutes.withheld_left,
+    spare_left: minutes.spare_left,
+  }
+}
+
 proof fn counts_give_the_tally(
   session: Session,
   faults: [Fault],
