@@ -88,25 +88,25 @@ test "a part that comes to less than a cent is nothing to pay" {
 }
 
 // Team ada withholds the first 10 of its 120 minutes, which were all taken.
-fn with_minimum(minutes: Minutes) -> Records {
+fn ten_withheld_with_minimum(minutes: Minutes) -> Records {
   var records = with_datasets([private(shot("x", "09:00", "09:10")), shot("y", "09:10", "11:00")])
   records.rate_tables[0].minimum_minutes = minutes
   records
 }
 
 test "a minimum raises just the beam line, and is shown only if it does" {
-  expect due_from(with_minimum(each(0, 9, 10))) == "10/120: a 10 100.00, align 5 10.00"
-  expect due_from(with_minimum(11)) == "10/120: a 11 110.00, align 5 10.00, minimum 11"
+  expect due_from(ten_withheld_with_minimum(each(0, 9, 10))) == "10/120: a 10 100.00, align 5 10.00"
+  expect due_from(ten_withheld_with_minimum(11)) == "10/120: a 11 110.00, align 5 10.00, minimum 11"
 }
 
 test "a minimum never charges for minutes that weren't booked" {
   minimum = each(120, 121, Int.max_value())
-  expect due_from(with_minimum(minimum))
+  expect due_from(ten_withheld_with_minimum(minimum))
     == "10/120: a 120 1200.00, align 5 10.00, minimum {minimum}"
 }
 
 test "a minimum never charges for minutes that were lost" {
-  var records = with_minimum(60)
+  var records = ten_withheld_with_minimum(60)
   records.faults = [fault("09:45", "11:00")]
   expect due_from(records) == "10/120: a 45 450.00, align 5 10.00, minimum 60"
   records.faults = [fault("09:10", "11:00")]
@@ -114,24 +114,25 @@ test "a minimum never charges for minutes that were lost" {
 }
 
 test "a bill for the whole is never raised" {
-  var records = with_minimum(500)
+  var records = ten_withheld_with_minimum(500)
   records.sessions[0].datasets = [private(samples.dataset("x"))]
   expect due_from(records) == "whole: a 120 1200.00, align 60 120.00"
 }
 
 test "a minimum isn't charged if what's withheld was wholly lost" {
-  expect due_from(Records { ..with_minimum(60), faults: [fault("09:00", "09:10")] }) == "nothing"
+  expect due_from(Records { ..ten_withheld_with_minimum(60), faults: [fault("09:00", "09:10")] })
+    == "nothing"
 }
 
 test "a part that came to less than a cent is raised too" {
-  var records = with_minimum(60)
+  var records = ten_withheld_with_minimum(60)
   records.rate_tables[0].beam = 0.05
   records.shared_time = []
   expect due_from(records) == "10/120: a 60 0.05, minimum 60"
 }
 
 test "beam time that's priced at zero is raised, but is still nothing to pay by itself" {
-  var records = with_minimum(60)
+  var records = ten_withheld_with_minimum(60)
   records.rate_tables[0].beam = 0
   expect due_from(records) == "10/120: a 60 0.00, align 5 10.00, minimum 60"
   records.shared_time = []
@@ -139,7 +140,7 @@ test "beam time that's priced at zero is raised, but is still nothing to pay by 
 }
 
 test "a bill keeps its part even if it comes to the full cost" {
-  var records = Records { ..with_minimum(120), shared_time: [] }
+  var records = Records { ..ten_withheld_with_minimum(120), shared_time: [] }
   expect due_from(records) == "10/120: a 120 1200.00, minimum 120"
   records.faults = [fault("09:10", "11:00")]
   expect due_from(records) == "10/120: a 10 100.00"

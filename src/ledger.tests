@@ -3,20 +3,10 @@ import ./bills { Bill, Line }
 import ./documents { Refund }
 import ./promises { Withheld }
 import ./records { Amount, Money }
-import ./samples { day }
+import ./samples { beam_hour, day, outcome_of }
 
 fn bill(team: Str, amount: Amount) -> Bill {
-  line = Line {
-    booking: "a",
-    work: :beam,
-    booked_minutes: 60,
-    lost_minutes: 0,
-    charged_minutes: 60,
-    hourly_rate: amount,
-    amount,
-  }
-
-  Bill.of("a", team, [line]) else panic("one line can't be too large")
+  Bill.of("a", team, [beam_hour(amount)]) else panic("one line can't be too large")
 }
 
 fn invoice(number: Int) -> Invoice {
@@ -70,10 +60,7 @@ test "a saved ledger that bills twice, or is empty, is refused" {
 
 fn saved(take documents: List<Document>) -> Text { json.encode(SavedLedger { documents }) }
 
-fn verdict(source: Str) -> Text {
-  _ = Ledger.from_json(source) catch e { return "{e}" }
-  "accepted"
-}
+fn ledger_outcome(source: Str) -> Text { outcome_of(() => Ledger.from_json(source)) }
 
 fn wrong_line_in(number: Int) -> Text {
   "document {number} has a line whose minutes, rate and amount don't agree"
@@ -116,12 +103,12 @@ test "a ledger opens just if its lines are right, or else the first document is 
 
   source = saved(invoices.map(it => Document.invoice(it)))
   if invoices.first_where(it => not it.bill.lines.all(is_right)) is some(wrong) {
-    expect verdict(source) == wrong_line_in(wrong.number)
+    expect ledger_outcome(source) == wrong_line_in(wrong.number)
 
     // It's named even if no total adds up.
-    expect verdict(source.replace(`"total":`, `"total":1`)) == wrong_line_in(wrong.number)
+    expect ledger_outcome(source.replace(`"total":`, `"total":1`)) == wrong_line_in(wrong.number)
   } else {
-    expect verdict(source) == "accepted"
+    expect ledger_outcome(source) == "accepted"
   }
 }
 
@@ -129,14 +116,16 @@ test "a wrong line is named by its document's number, even on a refund or out of
   sound = bill("ada", 600)
   wrong = Bill.of("a", "ada", [Line { ..sound.lines[0], lost_minutes: each(1, 61) }])
     else panic("one line can't be too large")
-  expect verdict(saved([:invoice(invoice(1)), :refund(Refund { ..refund(2), bill: wrong })]))
+  expect ledger_outcome(saved([:invoice(invoice(1)), :refund(Refund { ..refund(2), bill: wrong })]))
     == wrong_line_in(2)
-  expect verdict(saved([
+  expect ledger_outcome(saved([
     :invoice(Invoice { ..invoice(1), bill: wrong }),
     :refund(Refund { ..refund(2), bill: wrong }),
   ])) == wrong_line_in(1)
-  expect verdict(saved([:invoice(invoice(3)), :invoice(Invoice { ..invoice(7), bill: wrong })]))
-    == wrong_line_in(7)
+  expect ledger_outcome(saved([
+    :invoice(invoice(3)),
+    :invoice(Invoice { ..invoice(7), bill: wrong }),
+  ])) == wrong_line_in(7)
 }
 
 test "a figure that no line could have, or whose price is too large to count, is wrong too" {
@@ -147,18 +136,18 @@ test "a figure that no line could have, or whose price is too large to count, is
     (`_minutes":60`, `_minutes":72000000000000000`),
   )
 
-  expect verdict(saved([:invoice(invoice(1))]).replace(was, now)) == wrong_line_in(1)
+  expect ledger_outcome(saved([:invoice(invoice(1))]).replace(was, now)) == wrong_line_in(1)
 }
 
 // The figures are taken from what's written, so this covers any that's added to a line later.
 test "any number on a line is one of its figures" {
-  line = json.parse(json.encode(bill("ada", 600).lines[0])).root().tree()
+  line = json.parse(json.encode(beam_hour(600))).root().tree()
   figures = line.root().entries().filter(it => it.value.tree() is :number(_)).map(it => "{it.name}")
   expect figures.size >= 5
 
   source = saved([:invoice(invoice(1))])
   for figure in figures {
-    expect verdict(source.replace("\"{figure}\":", "\"{figure}\":-1")) == wrong_line_in(1)
+    expect ledger_outcome(source.replace("\"{figure}\":", "\"{figure}\":-1")) == wrong_line_in(1)
   }
 }
 

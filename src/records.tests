@@ -1,3 +1,5 @@
+import ./samples { outcome_of }
+
 // Returns records with one entry in this list, and none in the others.
 fn with_entry(list: Str, entry: Str) -> Text {
   json.encode(Records {}).replace("\"{list}\":[]", "\"{list}\":[{entry}]")
@@ -12,10 +14,7 @@ fn with_session(start: Str, end: Str) -> Text {
   )
 }
 
-fn refusal(source: Str) -> Text {
-  _ = Records.from_json(source) catch e { return "{e}" }
-  "accepted"
-}
+fn records_outcome(source: Str) -> Text { outcome_of(() => Records.from_json(source)) }
 
 test "a session's length is right across a change of the clocks" {
   records =
@@ -29,9 +28,9 @@ test "a dataset is required unless it says otherwise" {
 }
 
 test "a session lasts a whole number of minutes, and at least one" {
-  expect refusal(with_session("2026-03-02T09:00:00Z", "2026-03-02T09:00:00Z"))
+  expect records_outcome(with_session("2026-03-02T09:00:00Z", "2026-03-02T09:00:00Z"))
     == `"sessions[0]": must end after it starts`
-  expect refusal(with_session("2026-03-02T09:00:30Z", "2026-03-02T10:00:00Z"))
+  expect records_outcome(with_session("2026-03-02T09:00:30Z", "2026-03-02T10:00:00Z"))
     == `"sessions[0].start": must be a whole minute`
 }
 
@@ -42,11 +41,12 @@ fn with_stretches(stretches: Str) -> Text {
 
 test "a dataset's stretches are in whole minutes, and neither they nor their list can be empty" {
   stretch = `{"start":"2026-03-02T09:10:00Z","end":"2026-03-02T09:11:00Z"}`
-  expect refusal(with_stretches(stretch)) == "accepted"
-  expect refusal(with_stretches("")) == `"sessions[0].datasets[0].taken": must have a stretch`
-  expect refusal(with_stretches(stretch.replace("09:11", each("09:10", "09:09"))))
+  expect records_outcome(with_stretches(stretch)) == "accepted"
+  expect records_outcome(with_stretches(""))
+    == `"sessions[0].datasets[0].taken": must have a stretch`
+  expect records_outcome(with_stretches(stretch.replace("09:11", each("09:10", "09:09"))))
     == `"sessions[0].datasets[0].taken[0]": must end after it starts`
-  expect refusal(with_stretches(stretch.replace("09:11:00", "09:11:30")))
+  expect records_outcome(with_stretches(stretch.replace("09:11:00", "09:11:30")))
     == `"sessions[0].datasets[0].taken[0].end": must be a whole minute`
 }
 
@@ -90,19 +90,20 @@ test "a rate is a whole number of cents, and isn't negative" {
   }
 }
 
-fn with_minimum(minutes: Str) -> Text {
+fn minimum_written_as(minutes: Str) -> Text {
   rates = `"beamline":"north","from":"2026-01-01T00:00:00Z","beam":1,"setup":1,"calibration":1`
   with_entry("rate_tables", `{` + rates + `,"minimum_minutes":` + minutes + "}")
 }
 
 test "a minimum is any whole number, 0 or more" {
   minutes = each(0, 60, Int.max_value())
-  expect Records.from_json(with_minimum("{minutes}")).rate_tables[0].minimum_minutes == minutes
+  expect Records.from_json(minimum_written_as("{minutes}")).rate_tables[0].minimum_minutes
+    == minutes
 }
 
 test "any other minimum is refused by the field's name" {
   minutes = each("-1", "0.5", "59.999", "1e30", "9223372036854775808", `"60"`)
-  expect Records.from_json(with_minimum(minutes)) fails json.Error {
+  expect Records.from_json(minimum_written_as(minutes)) fails json.Error {
     path: "rate_tables[0].minimum_minutes",
     ..,
   }

@@ -1,6 +1,9 @@
-// Short ways for tests to write records.
+// Short ways for tests to write records and lines, and to see what a check says of them.
 import time { Date }
-import ./records { Dataset, Fault, Publication, RateTable, Records, Session, SharedTime, Stretch }
+import ./bills { Line }
+import ./records {
+  Amount, Dataset, Fault, Publication, RateTable, Records, Session, SharedTime, Stretch,
+}
 
 pub fn day(text: Str) -> Date { Date.parse(text) else panic("{text} isn't a date") }
 
@@ -63,4 +66,23 @@ pub fn two_teams() -> Records {
     sessions: [session("a", "ada", "09:00", "11:00"), session("b", "bo", "11:00", "12:00")],
     shared_time: [setup("align", "07:30", "09:00", ["a", "b"])],
   }
+}
+
+// Returns a line for an hour of session a's beam time, whose amount is therefore its rate.
+pub fn beam_hour(rate: Amount) -> Line {
+  Line {
+    booking: "a",
+    work: :beam,
+    booked_minutes: 60,
+    lost_minutes: 0,
+    charged_minutes: 60,
+    hourly_rate: rate,
+    amount: rate,
+  }
+}
+
+// Returns the message that the attempt is refused with, or "accepted".
+pub fn outcome_of<T, E: Shown>(attempt: fn() -> T fails E) -> Text {
+  _ = attempt() catch e { return "{e}" }
+  "accepted"
 }
