@@ -104,7 +104,7 @@ def half_published(n):
 SHAPES = [
     short_faults, long_faults_everywhere, rate_tables, setups_for_one_session, one_setup_for_all,
     publications, stretches_in_one_dataset, long_overlapping_datasets, datasets_without_stretches,
-    lost_datasets, half_published,
+    lost_datasets,
 ]
 
 
@@ -112,27 +112,41 @@ def run(*arguments):
     return subprocess.run([os.environ["PROGRAM"], *arguments], check=True, stdout=subprocess.PIPE).stdout
 
 
-def seconds_to_bill(n, shape):
-    """Processor time, which other scripts that run alongside hardly change."""
+def write_records(n, shape):
     empty = {"shared_time": [], "faults": [], "publications": []}
     records = {"rate_tables": [rates(0)], "sessions": [session(i) for i in range(n)], **empty, **shape(n)}
     with open("records.json", "w") as file:
         json.dump(records, file)
-    ledger = []
-    if shape is half_published:
-        ledger = ["--ledger", f"ledger-{n}.json"]
-        run("init", *ledger)
-        run("issue", "records.json", "--on", "2020-06-01", *ledger)
+
+
+def seconds_to_preview(*options, refunds_a_part):
+    """Processor time, which other scripts that run alongside hardly change."""
     before = resource.getrusage(resource.RUSAGE_CHILDREN)
-    output = run("preview", "records.json", "--on", "2021-01-01", *ledger)
+    output = run("preview", "records.json", "--on", "2021-01-01", *options)
     after = resource.getrusage(resource.RUSAGE_CHILDREN)
-    assert (b"part of the data has been published" in output) == (shape is half_published)
+    assert (b"part of the data has been published" in output) == refunds_a_part
     return after.ru_utime + after.ru_stime - before.ru_utime - before.ru_stime
 
 
+def seconds_to_bill(n, shape):
+    write_records(n, shape)
+    return seconds_to_preview(refunds_a_part=False)
+
+
+def seconds_to_refund(n, shape):
+    """The records are invoiced first, on a day before their publication."""
+    write_records(n, shape)
+    ledger = ["--ledger", f"ledger-{n}.json"]
+    run("init", *ledger)
+    run("issue", "records.json", "--on", "2020-06-01", *ledger)
+    return seconds_to_preview(*ledger, refunds_a_part=True)
+
+
+TRIALS = [(seconds_to_bill, shape) for shape in SHAPES] + [(seconds_to_refund, half_published)]
+
 too_slow = []
-for shape in SHAPES:
-    ratio = seconds_to_bill(SMALL * GROWTH, shape) / seconds_to_bill(SMALL, shape)
+for seconds, shape in TRIALS:
+    ratio = seconds(SMALL * GROWTH, shape) / seconds(SMALL, shape)
     print(f"{shape.__name__}: {GROWTH} times the records took {ratio:.0f} times as long")
     if ratio > LIMIT:
         too_slow.append(shape.__name__)
