@@ -1,70 +1,148 @@
 # beamtime
 
-Beam time is free to teams that publish. This library finds the sessions whose results have been
-kept private or are overdue, invoices the withheld part of their beam time and of their shares of
-setup and calibration, refunds them if publication follows, and lists the deadlines still to come. A
-small command drives it. NOTES.md has the choices that were made where SPEC.md is silent.
+A laser facility gives beam time free to teams that publish their results, and charges those that
+don't. This library does that billing. It reads the facility's records, invoices the teams that have
+kept data private or missed a deadline, refunds them if they publish later, and lists the deadlines
+still to come. A small command drives it.
 
-## The command
+## Issuing invoices and refunds
 
-`stet build` writes the program to tmp/main. With the sample records:
+Run `stet build` in this folder, which writes the command to tmp/main. The command works with two
+files. The *records* are what the facility knows, and you keep them up to date. The *ledger* has
+every invoice and refund so far, and the command adds to it. Start a ledger once:
 
-    tmp/main init --ledger tmp/ledger.json
-    tmp/main preview sample/records.json --ledger tmp/ledger.json --on 2026-06-01
-    tmp/main issue sample/records.json --ledger tmp/ledger.json --on 2026-09-02
-    tmp/main issue sample/records.json --ledger tmp/ledger.json --on 2026-11-16
-    tmp/main history --ledger tmp/ledger.json
+```console
+$ tmp/main init --ledger tmp/ledger.json
+Started an empty ledger.
+```
 
-The first `issue` invoices two sessions, and the second refunds one of them:
+`issue` works out what's due on a day, adds whatever is new to the ledger, and prints a statement.
+In the sample records, one team has kept a dataset private and another has just missed its deadline:
 
-    Refund 3 of invoice 2, 2026-11-16, to Lindqvist for session plasma-1
-    Reason: the data has been published
-    Minutes of                Booked  Lost  Charged  Per hour     Amount
-    beam plasma-1                180    15      165  4,200.00  11,550.00
-    setup alignment              120     0       40    900.00     600.00
-    calibration energy-check      45     0       27  1,200.00     540.00
-    Total                                                      12,690.00
+```console
+$ tmp/main issue sample/records.json --ledger tmp/ledger.json --on 2026-09-02
+== Sessions on 2026-09-02 ==
+Session   Team       Full cost     Charge  Verdict     Withheld
+shock-1   Okafor     17,595.00       0.00  free
+shock-2   Okafor      7,765.00   7,765.00  chargeable  alloy is kept private
+plasma-1  Lindqvist  12,690.00  12,690.00  chargeable  wakefield missed its deadline
 
-Booked and Lost are of the whole booking, and Charged is this session's part of what's left. A
-session whose every minute is lost to the facility's faults costs nothing, shares included.
+== Invoices and refunds ==
+Invoice 1, 2026-09-02, to Okafor for session shock-2
+Reason: alloy is kept private
+Minutes of                Booked  Lost  Charged  Per hour    Amount
+beam shock-2                 120    20      100  4,200.00  7,000.00
+setup alignment              120     0       27    900.00    405.00
+calibration energy-check      45     0       18  1,200.00    360.00
+Total                                                      7,765.00
 
-If its datasets say when they were taken, a session pays for just the part that's withheld. In
-sample/shift.json, one sample of four is private on 2026-06-01, and the full cost is 33,505.00:
+Invoice 2, 2026-09-02, to Lindqvist for session plasma-1
+Reason: wakefield missed its deadline
+Minutes of                Booked  Lost  Charged  Per hour     Amount
+beam plasma-1                180    15      165  4,200.00  11,550.00
+setup alignment              120     0       40    900.00     600.00
+calibration energy-check      45     0       27  1,200.00     540.00
+Total                                                      12,690.00
 
-    Invoice 1, 2026-06-01, to Okafor for session shift-1
-    Reason: alloy is kept private
-    Part: 90 of the 360 minutes in which required data was taken
-    Minutes of       Booked  Lost  Charged  Per hour    Amount
-    beam shift-1        480    20      107  4,200.00  7,490.00
-    setup alignment     120     0       21    900.00    315.00
-    Total                                             7,805.00
+== Approaching deadlines ==
+None.
+```
+
+A session's Full cost is that of its beam time, and of its shares of the setups and calibrations
+that served it. Its Charge is what it now stands invoiced for, or 0.00. Both are left out until the
+session is over. On a bill, Booked and Lost are the minutes of the whole booking, even a shared one,
+and Charged is how many of the rest this session pays for.
+
+Lindqvist's team publishes in November, so a run on that day refunds its invoice:
+
+```console
+$ tmp/main issue sample/records.json --ledger tmp/ledger.json --on 2026-11-16
+== Sessions on 2026-11-16 ==
+Session   Team       Full cost    Charge  Verdict     Withheld
+shock-1   Okafor     17,595.00      0.00  free
+shock-2   Okafor      7,765.00  7,765.00  chargeable  alloy is kept private
+plasma-1  Lindqvist  12,690.00      0.00  free
+
+== Invoices and refunds ==
+Refund 3 of invoice 2, 2026-11-16, to Lindqvist for session plasma-1
+Reason: the data has been published
+Minutes of                Booked  Lost  Charged  Per hour     Amount
+beam plasma-1                180    15      165  4,200.00  11,550.00
+setup alignment              120     0       40    900.00     600.00
+calibration energy-check      45     0       27  1,200.00     540.00
+Total                                                      12,690.00
+
+== Approaching deadlines ==
+None.
+```
+
+`preview` prints a statement as `issue` does, but changes nothing, needs no ledger and may look into
+the future. For both, `--on` defaults to today in UTC, and `--within DAYS` shortens the list of
+deadlines. `tmp/main history --ledger tmp/ledger.json` prints every invoice and refund so far. All
+three print JSON with `--json`.
+
+The exit code is 1 if the records, the ledger or the day are refused, 2 for a wrong option or a file
+that can't be read or saved, and 3 if output was lost. After a failed `issue`, `history` shows
+whatever was issued.
+
+## How a charge is worked out
+
+A dataset is *required* if its team has promised to publish it. A required dataset is *withheld* if
+it's unpublished, and is overdue or declared private. A session that withholds a dataset is
+chargeable once it's over. Its invoice is *open* until it's refunded.
+
+A minute is *lost* if a fault of the facility's touched it, and a lost minute is never charged. A
+session or a dataset is *wholly lost* if all of its minutes are. A session that's wholly lost costs
+nothing, shares included.
+
+A chargeable session pays its full cost, unless its datasets say when they were taken, in the field
+`taken`. Then it pays for just a part, which comes from counting each of its minutes once:
+
+- A minute is *taken* if a required dataset was taken in it, or a published one that has `taken`. A
+  dataset without that field was taken in its whole session.
+- Any other minute is *spare*.
+- A taken minute is *withheld* if a withheld dataset that isn't wholly lost was taken in it, even
+  alongside published data.
+- The session's *part* is its withheld minutes over its taken minutes.
+
+The session pays for its withheld minutes that weren't lost, for that part of its spare minutes that
+weren't lost, and for that part of each share. Each is rounded down to a minute. Here one dataset of
+four is private, in a session whose full cost is 33,505.00:
+
+```console
+$ tmp/main preview sample/shift.json --on 2026-06-01 | grep -A 6 '^Invoice 1'
+Invoice 1, 2026-06-01, to Okafor for session shift-1
+Reason: alloy is kept private
+Part: 90 of the 360 minutes in which required data was taken
+Minutes of       Booked  Lost  Charged  Per hour    Amount
+beam shift-1        480    20      107  4,200.00  7,490.00
+setup alignment     120     0       21    900.00    315.00
+Total                                             7,805.00
+```
 
 The beam line has the 80 withheld minutes that weren't lost, and a quarter of the 110 spare ones
-that weren't. The setup line has a quarter of the session's share of 87. Both are rounded down. In
-JSON, such a bill has `part`, with `withheld_minutes` and `taken_minutes`. The statement gives each
-session's Full cost and its Charge, which is the total of its open invoice.
+that weren't. The setup line has a quarter of the session's share of 87. The Part line counts all of
+the taken minutes, including those of published data that isn't required. In JSON, such a bill has
+`part`, with `withheld_minutes` and `taken_minutes`.
 
-Once it's published, a dataset that has `taken` counts as required in working out the part, even if
-it isn't. Its minutes are then taken, and no longer spare.
+A rate table may set a *minimum*. If a session has withheld minutes, and the line for its beam time
+would charge fewer than the minimum, that line is raised to it. The shares aren't raised.
 
-A rate table may set a minimum. If a session has withheld minutes, and its beam line would charge
-fewer than that, it charges the minimum instead. From sample/minimum.json:
+```console
+$ tmp/main preview sample/minimum.json --on 2026-06-01 | grep -A 6 '^Invoice 1'
+Invoice 1, 2026-06-01, to Okafor for session under
+Reason: under-private is kept private
+Part: 59 of the 240 minutes in which required data was taken
+Minimum: 60 minutes of beam time
+Minutes of  Booked  Lost  Charged  Per hour    Amount
+beam under     240     0       60  4,200.00  4,200.00
+Total                                        4,200.00
+```
 
-    Invoice 1, 2026-06-01, to Okafor for session under
-    Reason: under-private is kept private
-    Part: 59 of the 240 minutes in which required data was taken
-    Minimum: 60 minutes of beam time
-    Minutes of  Booked  Lost  Charged  Per hour    Amount
-    beam under     240     0       60  4,200.00  4,200.00
-    Total                                        4,200.00
+Only a bill that was raised has the Minimum line, or `minimum_minutes` in JSON. Charged never passes
+Booked less Lost, so a session that had just 45 minutes of beam pays for 45 at most.
 
-Only a bill that was raised has that line, or `minimum_minutes` in JSON. Charged never passes Booked
-less Lost, so a session that had just 45 minutes of beam pays for 45 at most.
-
-`preview` changes nothing, and may look into the future. `--on` defaults to today, `--within DAYS`
-shortens the list of deadlines, and `--json` prints JSON. The exit code is 1 if the records, the
-ledger or the day are refused, 2 for a wrong option or a file that can't be read or saved, and 3 if
-output was lost. After a failed `issue`, `history` shows whatever was issued.
+NOTES.md has the finer rules, such as how deadlines fall and when an invoice is replaced.
 
 ## The records
 
@@ -78,7 +156,7 @@ though any may be empty, and a refusal names one that's missing.
 | `rate_tables` | `beamline`, `from` (a time), the hourly rates `beam`, `setup` and `calibration`, [`minimum_minutes`, a whole number, 0 or more] |
 | `sessions` | `id`, `team`, `beamline`, `start`, `end`, `datasets` |
 | a session's `datasets` | `id`, `deadline`, [`is_required`, true by default], [`kept_private_on`], [`taken`, or else the whole session] |
-| a dataset's `taken` | `start`, `end`, in whole minutes inside its session. There has to be one, and they may overlap |
+| a dataset's `taken` | `start`, `end`, in whole minutes inside its session. There has to be one, and they may overlap and come in any order |
 | `shared_time` | `id`, `work` (`setup` or `calibration`), `beamline`, `start`, `end`, `sessions` (ids) |
 | `faults` | `cause` (`facility` or `team`), [`beamline`, or else all of them], `start`, `end` |
 | `publications` | `id`, `published_on`, `datasets` (ids) |
@@ -123,18 +201,8 @@ fn main() {
 
 ## What's proved
 
-These are about `settle`, for any records, ledger and day. They use a few terms:
-
-- An invoice is *open* until it's refunded.
-- A minute is *lost* if a fault of the facility's touched it. A session or a dataset is *wholly
-  lost* if all of its minutes are.
-- A required dataset is *withheld* if it's unpublished, and is overdue or declared private.
-- A session's minute is *taken* if a required dataset was taken in it, or a published one that has
-  `taken`, and otherwise *spare*. It's *withheld* if a withheld dataset was taken in it, unless that
-  dataset is wholly lost.
-- A session's *part* is its withheld minutes over its taken minutes.
-
-After a run:
+These are proved of `settle`, which does the work of `preview` and `issue`. They hold after every
+run, for any records, ledger and day.
 
 - **Who pays.** A session that's over and withholds a dataset has one open invoice, to its own team,
   unless what's due comes to zero. There are no other open invoices.
@@ -181,7 +249,8 @@ After a run:
   - Otherwise they're refused only if a booking that's over has no rate, or could cost too much to
     count.
 
-src/bill_rules.stet says exactly what a full cost is, and src/charge_rules.stet what's due of it.
+The exact rules are in src/bill_rules.stet for a full cost, src/charge_rules.stet for what's due of
+it, and src/settlement_rules.stet for the ledger and the statement after a run.
 
 On every invoice and refund in a ledger, whether it was issued or read back, each line's amount is
 its charged minutes at its rate, rounded down to the cent, and no line charges more than its booked
@@ -207,7 +276,7 @@ has been issued since, and can bill for it again.
 
 ## What's only tested
 
-The proofs stop short of these.
+The proofs stop short of the following, which tests cover instead.
 
 - Which sessions get the odd minutes of shared time, and the order of the shares on a bill. So it's
   only tested that the order of the records never changes a bill, and that no odd minute moves
@@ -218,13 +287,18 @@ The proofs stop short of these.
   again.
 - The text of statements and refusals, and the rest of the command, including how it gets today's
   date from the clock.
-- That another project can add the library and run the example above, and how long a run takes.
+- That the examples on this page run as shown, including the one in another project, and how long a
+  run takes.
 
 Generated histories are compared with a minute-by-minute model, on every line of every statement.
 They have ties, bookings at midnight and still to come, changes of rate and of minimum, faults with
 seconds, overlapping stretches, lost sessions and datasets, publications and corrections, and each
 step is run again with the records shuffled. `issue` is tested against crashes, power cuts, lost
 output and runs at the same time, and on two ledgers that earlier versions wrote.
+
+The command's tests are in src/main.tests and src/command/, and test/fixtures/ has the files that
+only they read. To check everything, run `stet prove --thorough` and then
+`stet test --thorough --scripts`.
 
 Time and memory grow in step with the records, for a given number of beamlines. Invoicing 300,000
 sessions with 100,000 faults takes about four seconds and 1 GB, or 2.5 GB with `--json`. One
