@@ -1,5 +1,5 @@
-// A slow model of the billing, written from NOTES.md. It goes minute by minute, and uses the
-// library's types but none of its rules.
+// A slow model of the billing, written from README.md and NOTES.md. It goes minute by minute, and
+// uses the library's types but none of its rules.
 import time { Date }
 import ./bills { Bill, Line, Part }
 import ./deadlines { Deadline }
