@@ -126,8 +126,10 @@ pub fn settle(edit ledger: Ledger, records: Records, day: Date) -> Statement {
       ledger.open_invoices.get(it.id) == was_open.get(it.id)
     }
 
-    invariant ledger.documents.size >= first_new
+    // Each document that this run has added so far gives its true reason.
     invariant are_explained(ledger.documents[first_new..], was_open, records, published, day)
+
+    // This is why a second run issues nothing.
     invariant if are_all_settled(was_open, records.sessions, records, costs, published, day) {
       identical(ledger, old ledger)
     }
