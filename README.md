@@ -201,8 +201,8 @@ fn main() {
 
 ## What's proved
 
-These are proved of `settle`, which does the work of `preview` and `issue`. They hold after every
-run, for any records, ledger and day.
+These are proved of `settle`, which does the work of `preview` and `issue`. They hold for any
+records, ledger and day, and all but the last are about a run that isn't refused.
 
 - **Who pays.** A session that's over and withholds a dataset has one open invoice, to its own team,
   unless what's due comes to zero. There are no other open invoices.
